@@ -1,0 +1,27 @@
+# Notes
+
+## Open questions
+- **How far should "no patient information" go?** No program can tell a patient's name from a porter's. The binder has no field for a patient, warns whoever is writing, and refuses text that looks like a record number or a date of birth. The rest is up to its editors.
+- **May anyone sign up?** The review lists the hospital's weakest points, so we assumed not. An admin invites each person.
+- **Does a system fail if any one thing that it relies on fails?** We assumed so, since that never offers too much. To record a pair that back each other up, such as mains power and a generator, list them as one system.
+
+## Rules that must always hold
+1. A workaround is never offered if it needs a system that is down, directly or through any number of other systems.
+2. For every task, a reader is offered the first workaround that is still possible, and is only told that none is left when that is true.
+3. The review lists a task under a system exactly when that system's failure alone would defeat all of the task's workarounds.
+4. One reader's ticks never affect what anyone else sees.
+5. Only an editor of a department adds, changes or removes its tasks. That goes for admins too.
+6. Only technical staff and admins change the systems, and what each relies on.
+7. Only admins manage people and departments, and choose the editors.
+8. A system can't be removed while a workaround needs it or another system relies on it, so nothing is made to look safer than it is.
+9. The binder holds no patient information. See the first question for how far that is enforced.
+10. Nobody reads the binder without signing in, and only admins see email addresses.
+11. Nobody overwrites, removes or vouches for a change that they haven't seen.
+
+## Who may do what
+| Person | May |
+|-|-|
+| Reader, which is everyone who is signed in | Read all of the binder and its review, tick what is down, and print a paper copy |
+| Editor, who is anyone that a department lists | Also add, change, confirm and remove that department's tasks |
+| Technical staff | Also add, change and remove systems |
+| Admin | Also do what technical staff do, invite and disable people, give roles, manage departments, and load the example |
