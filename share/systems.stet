@@ -1,0 +1,14 @@
+// The hospital's systems, as both the server and the page know them.
+import ./wording { Name, Note }
+
+pub table Kind   | label: Str {
+  infrastructure | "Infrastructure"
+  communications | "Communications"
+  clinical       | "Clinical"
+  operations     | "Operations"
+}
+
+// What technical staff record about a system. It fails if any system in `relies_on` does.
+pub data SystemDetails { name: Name, kind: Kind, note: Note = "", relies_on: List<Text> = [] }
+
+pub data System { key id: Text, details: SystemDetails }

@@ -1,0 +1,6 @@
+// The kinds of text that people write in the binder. A form shows the message after each `where`.
+
+pub type Name = Text
+  where not it.is_blank() and it.char_count() <= 60, "Enter a name of up to 60 characters."
+
+pub type Note = Text where it.char_count() <= 300, "Keep this to 300 characters."
