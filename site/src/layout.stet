@@ -1,7 +1,9 @@
 // What the screens share.
 import avatar { Avatar }
 import icons { Icon }
+import router
 import widgets/menus
+import widgets/toasts
 import ../../src/account
 import ./sign_in { SignInAgain }
 
@@ -19,17 +21,31 @@ pub view Layout(children: view()) {
 
 // Goes around the screens that need an account.
 pub view Shell(children: view()) in Layout {
-  live name = await Server.account.my_name()
+  live me = await Server.account.me()
 
   task live { await Server.follow_changes() }
 
   <div class="shell">
     <header>
       <a class="brand" href="/"><Icon name={icons.book_open_check}/>"Downtime Binder"</a>
-      <div class="row"><AccountMenu name={@name}/></div>
+      <nav>
+        if @me.is_admin {
+          <NavLink section="people" icon={icons.users} label="People"/>
+        }
+      </nav>
+      <div class="row"><AccountMenu name={@me.name}/></div>
     </header>
     children()
+    <toasts.ToastList/>
   </div>
+}
+
+view NavLink(section: Str, icon: icons.Drawing, label: Str) {
+  live is_current = (router.segments().first() else "") == section
+
+  <a href="/{section}" aria-current={if @is_current { "page" }}>
+    <Icon name={icon}/>{label}
+  </a>
 }
 
 view AccountMenu(name: Str) {
