@@ -1,5 +1,5 @@
 // Works out everything that is down, given the systems that a reader has ticked.
-import ./systems { System }
+import ./model { System }
 
 // This says what "down" means, and is never run. A system is down if it's ticked, or if a chain of
 // systems, each relying on the next, leads from it to one that is.

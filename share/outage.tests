@@ -1,4 +1,4 @@
-import ./systems { SystemDetails }
+import ./model { SystemDetails }
 
 pub fn system(id: Str, relies_on: List<Text> = []) -> System {
   System { id, details: SystemDetails { name: "A system", kind: :clinical, relies_on } }

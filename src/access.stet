@@ -1,8 +1,22 @@
 // Who may do what. Everyone who is signed in may read the whole binder, so this is about changes.
 // The page is sent the same answers, and so offers only what the server would allow.
+import calls
+import server/backend { Tx }
 import ./roles { Role }
+import ./state { SavedSystem, State }
 
 pub fn may_record_systems(rank: Int) -> Bool { rank >= Role.technician.rank() }
 
 // An export that takes `Staff` tests this by itself.
 pub fn is_admin(rank: Int) -> Bool { rank >= Role.admin.rank() }
+
+pub fn check_records_systems(tx: Tx) {
+  if not may_record_systems(tx.role) {
+    fail calls.forbidden("Only technical staff can change systems.")
+  }
+}
+
+pub fn system_to_change(db: State, tx: Tx, id: Str) -> SavedSystem {
+  check_records_systems(tx)
+  db.systems.get(id) else fail calls.not_found("That system has been removed.")
+}

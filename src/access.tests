@@ -1,9 +1,13 @@
+import calls { Edit }
 import server/access_test { Customer }
-import server/scenarios { anonymous }
+import server/scenarios { TestClient, anonymous }
 import server/two_worlds
+import ../share/model { SystemDetails }
+import ../share/wording { Name }
 import ./account { joined, signed_in }
 import ./main { play }
 import ./people { invited }
+import ./systems { add_system, system_details }
 
 // Everyone shares one binder, so this is about roles. It finds each export by itself, and fails if
 // someone can use one that isn't listed for them below.
@@ -38,6 +42,7 @@ const not_for_visitors = """
   """
 
 const not_for_readers = "{not_for_visitors} /_calls/account/* /_calls/binder/contents"
+const not_for_technicians = "{not_for_readers} /_calls/systems/*"
 
 // This is called for each of two users, on one server.
 fn set_up_users(name: Str) -> Customer {
@@ -45,14 +50,27 @@ fn set_up_users(name: Str) -> Customer {
   expect signed_out.post("/_calls/sign_out", "").status() == 204
   (leaver, leaver_id) = invited("left-{name}", :admin)
   admin.send(Server.people.set_disabled(leaver_id, true))
+  technician = invited("technician-{name}", :technician).0
+  record_systems(technician, name)
   Customer {
     people: [copy reader],
-    staff: [admin],
-    staff_only: ["/_calls/people/*"],
+    staff: [admin, copy technician],
+    staff_only: ["/_calls/people/*", "/_calls/systems/*"],
     refused: [
       (signed_out, not_for_visitors),
       (leaver, not_for_visitors),
       (reader, not_for_readers),
+      (technician, not_for_technicians),
     ],
   }
+}
+
+// The test copies requests that have worked.
+fn record_systems(technician: TestClient, name: Str) {
+  system_name = Name.of("Power for {name}") else panic("that's short")
+  (id, details) = (add_system(technician, system_name), system_details(system_name))
+  _ = technician.send(Server.systems.update(id, Edit.of(details, SystemDetails {
+    ..details,
+    note: "Mains",
+  })))
 }

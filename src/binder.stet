@@ -1,7 +1,7 @@
 // Reading the binder. The page fetches all of it at once, so that it goes on working when the
 // network is one of the things that have failed.
 import server/backend { User }
-import ../share/systems { System }
+import ../share/model { System }
 import ./state { State }
 
 pub data Binder { systems: List<System> }

@@ -1,9 +1,10 @@
 // What the server saves, and the rules that it follows. Rows are held in memory, and each change is
 // synced to a log on disk before the reply is sent.
+import unicode
 import server/members
 import server/saved_state
 import server/store
-import ../share/systems { SystemDetails }
+import ../share/model { SystemDetails }
 import ./roles { Role }
 
 // A form shows the message that follows each `where`.
@@ -12,11 +13,20 @@ pub type UserName = Text
 
 pub data SavedSystem { details: SystemDetails }
 
+pub data SystemIndexes { name: store.Index<Text> }
+
+pub SystemIndexes is store.Indexes<Text, SavedSystem> {
+  fn add_keys(edit self, _id: Text, system: SavedSystem) {
+    @name.add_unique(unicode.name_key(system.details.name))
+  }
+}
+
 // Everyone who is signed in may read all of these rows, so none of them is private.
 pub type State {
   // By user id. Show these to others, and not email addresses.
   pub names: store.Table<Text, UserName> = store.Table(),
-  pub systems: store.Table<Text, SavedSystem> = store.Table(),  // by id
+  // by id
+  pub systems: store.Table<Text, SavedSystem, store.InMemory, SystemIndexes> = store.Table(),
 }
 
 pub State is store.Tables
@@ -41,12 +51,47 @@ pub State is saved_state.Stored {
   // This runs after every change, whichever mutation, job or sign-up made it. If a rule is broken,
   // nothing is saved.
   fn rules(before: State, after: State, edit tx: saved_state.Tx) {
-    State { names, systems: _ } = after
+    State { names, systems } = after
 
     only_own_name = names.all_changes(before.names, (member_id, _, _) => member_id == tx.user_id)
     tx.guard_rule(
       "only an admin can set someone else's name",
       only_own_name or tx.role >= Role.admin.rank(),
     )
+
+    by_technician =
+      systems.all_changes(before.systems, (_, _, _) => tx.role >= Role.technician.rank())
+    kept_by_technician = tx.keeps_rule("only technical staff change systems", by_technician)
+    proved require kept_by_technician
   }
+
+  // These hold for all the rows, so a new release also tests them on the rows that it starts with.
+  fn invariants(before: State, after: State, edit checks: saved_state.Checks) {
+    State { systems, .. } = after
+
+    links_exist = systems.all_new_values(
+      before.systems,
+      system => system.details.relies_on,
+      ids => after.has_systems(ids),
+    )
+    kept_links_exist = checks.keeps_rule("a system only relies on systems that exist", links_exist)
+    proved require kept_links_exist
+
+    none_in_use = systems.all_changes(before.systems, (id, _, _) => {
+      systems.has(id) or after.system_relying_on(id) is none
+    })
+
+    kept_none_in_use = checks.keeps_rule("a system that's in use isn't removed", none_in_use)
+    proved require kept_none_in_use
+  }
+}
+
+pub fn State.has_systems(self, ids: [Text]) -> Bool { ids.all(id => @systems.has(id)) }
+
+pub fn State.system_relying_on(self, id: Str) -> SavedSystem? {
+  claim (result is none) == (every other: Text {
+    if @systems.row(other) is some(system) { not system.details.relies_on.has(id) }
+  })
+
+  @systems.all().values().first_where(system => system.details.relies_on.has(id))
 }

@@ -1,10 +1,22 @@
 // These tests break each rule in `State.rules` on purpose. The mutations never do, so nothing else
 // would notice if a rule were weakened or removed.
+import ../share/wording { Name }
 
-// Returns whether the rules let `user_id` make this edit.
-fn is_allowed(user_id: Str, role: Int = 0, make_edit: fn(edit State)) -> Bool {
-  before = State {}
-  var after = copy before, tx = saved_state.fake_tx(user_id, Moment.epoch(), role)
+fn system(name: Name, relies_on: List<Text> = []) -> SavedSystem {
+  SavedSystem { details: SystemDetails { name, kind: :infrastructure, relies_on } }
+}
+
+fn sample_state() -> State {
+  var sample = State {}
+  sample.systems.insert("power", system("Power"))
+  sample.systems.insert("lifts", system("Lifts", ["power"]))
+  sample
+}
+
+// Returns whether the rules let `user_id` make this edit to the sample.
+fn is_allowed(user_id: Str, role: Role = :reader, make_edit: fn(edit State)) -> Bool {
+  before = sample_state()
+  var after = copy before, tx = saved_state.fake_tx(user_id, Moment.epoch(), role.rank())
   make_edit(edit after)
   saved_state.run_rules(before, after, edit tx)
   tx.broken_rule is none  // It's an Error, whose text() is the rule's message, or else its name.
@@ -13,6 +25,20 @@ fn is_allowed(user_id: Str, role: Int = 0, make_edit: fn(edit State)) -> Bool {
 test "only an admin can set someone else's name" {
   expect is_allowed("ann", current => current.names.put("ann", "Ann"))
   expect not is_allowed("bo", current => current.names.put("ann", "Ann"))
-  expect not is_allowed("bo", Role.technician.rank(), current => current.names.put("ann", "Ann"))
-  expect is_allowed("bo", Role.admin.rank(), current => current.names.put("ann", "Ann"))
+  expect not is_allowed("bo", :technician, current => current.names.put("ann", "Ann"))
+  expect is_allowed("bo", :admin, current => current.names.put("ann", "Ann"))
+}
+
+test "only technical staff change systems" {
+  role = each(Role.reader, :technician, :admin)
+  may = role != :reader
+  expect is_allowed("tom", role, current => current.systems.put("fax", system("Fax"))) == may
+  expect is_allowed("tom", role, current => current.systems.put("lifts", system("Lifts"))) == may
+  expect is_allowed("tom", role, current => current.systems.remove("lifts")) == may
+}
+
+test "a system only relies on systems that exist" {
+  fax = system("Fax", ["power", "phones"])
+  expect not is_allowed("tom", :technician, current => current.systems.put("fax", fax))
+  expect not is_allowed("tom", :technician, current => current.systems.remove("power"))
 }

@@ -1,4 +1,4 @@
-// The hospital's systems, as both the server and the page know them.
+// What's in the binder, as both the server and the page know it.
 import ./wording { Name, Note }
 
 pub table Kind   | label: Str {

@@ -1,0 +1,58 @@
+// What technical staff do: record the hospital's systems, and what each relies on.
+import calls { Edit, Seen }
+import unicode
+import server/backend { Tx }
+import ../share/model { System, SystemDetails }
+import ./access
+import ./state { SavedSystem, State }
+
+export mutation add(edit db: State, edit tx: Tx, details: SystemDetails) -> Text {
+  access.check_records_systems(tx)
+  id = tx.new_id()
+  check_details(db, id, details)
+  db.systems.insert(id, SavedSystem { details })
+  id
+}
+
+export mutation update(
+  edit db: State,
+  edit tx: Tx,
+  id: Text,
+  change: Edit<SystemDetails>,
+) -> SystemDetails {
+  details = change.over(access.system_to_change(db, tx, id).details)
+  check_details(db, id, details)
+  db.systems.put(id, SavedSystem { details })
+  details
+}
+
+export mutation remove(edit db: State, edit tx: Tx, seen: Seen<System>) {
+  id = seen.value.id
+  saved = access.system_to_change(db, tx, id)
+  seen.check_unchanged(System { id, details: saved.details })
+  if db.system_relying_on(id) is some(other) {
+    fail calls.invalid(
+      "{other.details.name} relies on {saved.details.name}, so it can't be removed."
+    )
+  }
+
+  db.systems.remove(id)
+}
+
+fn check_details(db: State, id: Str, details: SystemDetails) {
+  namesake = db.systems.find(it => it.name, unicode.name_key(details.name))
+  if namesake is some((other_id, _)) and other_id != id {
+    fail calls.invalid("There's already a system with that name.", field: "name")
+  }
+
+  if details.relies_on.has(id) { fail calls.invalid("A system can't rely on itself.") }
+  check_all_exist(db, details.relies_on)
+}
+
+pub fn check_all_exist(db: State, ids: [Text]) {
+  if not db.has_systems(ids) {
+    fail calls.invalid(
+      "A system that you chose has just been removed. Take it off, and save again."
+    )
+  }
+}

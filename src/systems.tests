@@ -1,0 +1,99 @@
+import calls { Edit, Seen }
+import tasks
+import server/scenarios { TestClient }
+import ../share/wording { Name }
+import ./binder
+import ./main { play }
+import ./people { invited }
+
+with scenarios
+
+pub fn system_details(name: Name, relies_on: List<Text> = []) -> SystemDetails {
+  SystemDetails { name, kind: :infrastructure, relies_on }
+}
+
+pub fn add_system(technician: TestClient, name: Name, relies_on: List<Text> = []) -> Text {
+  technician.send(Server.systems.add(system_details(name, relies_on)))
+}
+
+pub fn system_named(someone: TestClient, name: Str) -> System {
+  all = someone.send(Server.binder.contents()).systems
+  all.first_where(it => it.details.name == name) else panic("no such system")
+}
+
+test "technical staff record systems, which a reader can see but not change" {
+  play(() => {
+    (tom, rae) = (invited("tom", :technician).0, invited("rae").0)
+    power = add_system(tom, "Power")
+    _ = add_system(tom, "Network", [power])
+    network = system_named(rae, "Network")
+    expect network.details.relies_on == [power]
+
+    change = Edit.of(network.details, system_details("Network"))
+    expect add_system(rae, "Phones") fails e
+      and e.message == "Only technical staff can change systems."
+    expect rae.send(Server.systems.update(network.id, change)) fails e and e.kind is :forbidden
+    expect rae.send(Server.systems.remove(Seen.of(network))) fails e and e.kind is :forbidden
+
+    _ = tom.send(Server.systems.update(network.id, change))
+    expect system_named(rae, "Network").details.relies_on.is_empty()
+  })
+}
+
+test "a system needs a name of its own, and can only rely on others that exist" {
+  play(() => {
+    tom = invited("tom", :technician).0
+    power = add_system(tom, "Power")
+    expect add_system(tom, " POWER") fails e and e.message.contains("already a system")
+    expect add_system(tom, "Lifts", ["gone"]) fails e and e.message.contains("just been removed")
+    change = Edit.of(system_details("Power"), system_details("Power", [power]))
+    expect tom.send(Server.systems.update(power, change)) fails e
+      and e.message == "A system can't rely on itself."
+  })
+}
+
+test "a system isn't removed while another relies on it" {
+  play(() => {
+    tom = invited("tom", :technician).0
+    _ = add_system(tom, "Network", [add_system(tom, "Power")])
+    removing = Server.systems.remove(Seen.of(system_named(tom, "Power")))
+    expect tom.send(removing) fails e and e.message.starts_with("Network relies on Power")
+    tom.send(Server.systems.remove(Seen.of(system_named(tom, "Network"))))
+    tom.send(removing)
+    expect tom.send(removing) fails e and e.message == "That system has been removed."
+  })
+}
+
+test "a screen that's out of date can't change or remove a system" {
+  play(() => {
+    (tom, una) = (invited("tom", :technician).0, invited("una", :technician).0)
+    (power, id) = (add_system(tom, "Power"), add_system(tom, "Network"))
+    seen = system_named(una, "Network")
+    _ = tom.send(Server.systems.update(id, Edit.of(seen.details, system_details("Network", [
+      power,
+    ]))))
+
+    renaming = Server.systems.update(id, Edit.of(seen.details, system_details("LAN")))
+    expect una.send(renaming) fails e and e.code == "changed_elsewhere"
+    expect una.send(Server.systems.remove(Seen.of(seen))) fails e and e.code == "changed_elsewhere"
+  })
+}
+
+test "if one person removes a system as another comes to rely on it, just one succeeds" {
+  play(() => {
+    (tom, una) = (invited("tom", :technician).0, invited("una", :technician).0)
+    power = add_system(tom, "Power")
+    removing = Server.systems.remove(Seen.of(system_named(tom, "Power")))
+    adding = Server.systems.add(system_details("Lifts", [power]))
+    simulate(only: [], () => {
+      replies = tasks.map_index(2, i => if i == 0 {
+        tom.post_call(removing)
+      } else {
+        una.post_call(adding)
+      })
+
+      expect replies.count(reply => reply.status() == 200) == 1
+      expect tom.send(Server.binder.contents()).systems.size is 0 | 2
+    })
+  })
+}
