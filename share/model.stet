@@ -12,3 +12,8 @@ pub table Kind   | label: Str {
 pub data SystemDetails { name: Name, kind: Kind, note: Note = "", relies_on: List<Text> = [] }
 
 pub data System { key id: Text, details: SystemDetails }
+
+pub data Department { key id: Text, name: Text, editor_names: List<Text> }
+
+// Each list is in order of name.
+pub data Binder { systems: List<System>, departments: List<Department> }

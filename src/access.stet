@@ -3,7 +3,7 @@
 import calls
 import server/backend { Tx }
 import ./roles { Role }
-import ./state { SavedSystem, State }
+import ./state { SavedDepartment, SavedSystem, State }
 
 pub fn may_record_systems(rank: Int) -> Bool { rank >= Role.technician.rank() }
 
@@ -19,4 +19,13 @@ pub fn check_records_systems(tx: Tx) {
 pub fn system_to_change(db: State, tx: Tx, id: Str) -> SavedSystem {
   check_records_systems(tx)
   db.systems.get(id) else fail calls.not_found("That system has been removed.")
+}
+
+pub fn department(db: State, id: Str) -> SavedDepartment {
+  db.departments.get(id) else fail calls.not_found("That department has been removed.")
+}
+
+// The ids of the departments whose tasks this user may change.
+pub fn edited_by(db: State, user_id: Str) -> List<Text> {
+  db.departments.all().keys().filter(id => db.is_editor(user_id, id))
 }

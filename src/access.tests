@@ -5,9 +5,10 @@ import server/two_worlds
 import ../share/model { SystemDetails }
 import ../share/wording { Name }
 import ./account { joined, signed_in }
+import ./departments { add_department, set_editors }
 import ./main { play }
 import ./people { invited }
-import ./systems { add_system, system_details }
+import ./systems { system_details }
 
 // Everyone shares one binder, so this is about roles. It finds each export by itself, and fails if
 // someone can use one that isn't listed for them below.
@@ -52,10 +53,11 @@ fn set_up_users(name: Str) -> Customer {
   admin.send(Server.people.set_disabled(leaver_id, true))
   technician = invited("technician-{name}", :technician).0
   record_systems(technician, name)
+  _ = appoint_editor(invited("editor-{name}").1, name)
   Customer {
     people: [copy reader],
     staff: [admin, copy technician],
-    staff_only: ["/_calls/people/*", "/_calls/systems/*"],
+    staff_only: ["/_calls/departments/*", "/_calls/people/*", "/_calls/systems/*"],
     refused: [
       (signed_out, not_for_visitors),
       (leaver, not_for_visitors),
@@ -65,12 +67,20 @@ fn set_up_users(name: Str) -> Customer {
   }
 }
 
-// The test copies requests that have worked.
+// The test copies requests that have worked, so these functions send some.
 fn record_systems(technician: TestClient, name: Str) {
-  system_name = Name.of("Power for {name}") else panic("that's short")
-  (id, details) = (add_system(technician, system_name), system_details(system_name))
-  _ = technician.send(Server.systems.update(id, Edit.of(details, SystemDetails {
-    ..details,
-    note: "Mains",
-  })))
+  details = system_details(unique_name("Power", name))
+  id = technician.send(Server.systems.add(details))
+  change = Edit.of(details, SystemDetails { ..details, note: "Mains" })
+  _ = technician.send(Server.systems.update(id, change))
 }
+
+fn appoint_editor(editor_id: Text, name: Str) -> Text {
+  department = unique_name("Wards", name)
+  id = add_department(department, [editor_id])
+  set_editors(department, [])
+  set_editors(department, [editor_id])
+  id
+}
+
+fn unique_name(what: Str, name: Str) -> Name { Name.of("{what} {name}") else panic("that's short") }

@@ -10,12 +10,13 @@ pub type UserName = state.UserName
 
 pub fn name_of(db: State, user_id: Str) -> Text { db.names.get(user_id) else "" }
 
-// The person who is signed in, and what they may do.
-pub data Me { name: Text, may_record_systems: Bool, is_admin: Bool }
+// The person who is signed in, and what they may do. `edits` has the ids of their departments.
+pub data Me { name: Text, edits: List<Text>, may_record_systems: Bool, is_admin: Bool }
 
 export query me(user: User, db: State) -> Me {
   Me {
     name: name_of(db, user.id),
+    edits: access.edited_by(db, user.id),
     may_record_systems: access.may_record_systems(user.role),
     is_admin: access.is_admin(user.role),
   }

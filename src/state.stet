@@ -5,6 +5,7 @@ import server/members
 import server/saved_state
 import server/store
 import ../share/model { SystemDetails }
+import ../share/wording { Name }
 import ./roles { Role }
 
 // A form shows the message that follows each `where`.
@@ -21,12 +22,24 @@ pub SystemIndexes is store.Indexes<Text, SavedSystem> {
   }
 }
 
+pub data DepartmentDetails { name: Name, editors: List<Text> = [] }  // Editors go by user id.
+pub data SavedDepartment { details: DepartmentDetails }
+pub data DepartmentIndexes { name: store.Index<Text> }
+
+pub DepartmentIndexes is store.Indexes<Text, SavedDepartment> {
+  fn add_keys(edit self, _id: Text, department: SavedDepartment) {
+    @name.add_unique(unicode.name_key(department.details.name))
+  }
+}
+
 // Everyone who is signed in may read all of these rows, so none of them is private.
 pub type State {
   // By user id. Show these to others, and not email addresses.
   pub names: store.Table<Text, UserName> = store.Table(),
   // by id
   pub systems: store.Table<Text, SavedSystem, store.InMemory, SystemIndexes> = store.Table(),
+  pub departments: store.Table<Text, SavedDepartment, store.InMemory, DepartmentIndexes> =
+    store.Table(),
 }
 
 pub State is store.Tables
@@ -51,7 +64,7 @@ pub State is saved_state.Stored {
   // This runs after every change, whichever mutation, job or sign-up made it. If a rule is broken,
   // nothing is saved.
   fn rules(before: State, after: State, edit tx: saved_state.Tx) {
-    State { names, systems } = after
+    State { names, systems, departments } = after
 
     only_own_name = names.all_changes(before.names, (member_id, _, _) => member_id == tx.user_id)
     tx.guard_rule(
@@ -63,6 +76,11 @@ pub State is saved_state.Stored {
       systems.all_changes(before.systems, (_, _, _) => tx.role >= Role.technician.rank())
     kept_by_technician = tx.keeps_rule("only technical staff change systems", by_technician)
     proved require kept_by_technician
+
+    by_admin =
+      departments.all_changes(before.departments, (_, _, _) => tx.role >= Role.admin.rank())
+    kept_by_admin = tx.keeps_rule("only an admin changes departments and their editors", by_admin)
+    proved require kept_by_admin
   }
 
   // These hold for all the rows, so a new release also tests them on the rows that it starts with.
@@ -94,4 +112,12 @@ pub fn State.system_relying_on(self, id: Str) -> SavedSystem? {
   })
 
   @systems.all().values().first_where(system => system.details.relies_on.has(id))
+}
+
+pub fn State.is_editor(self, user_id: Str, department_id: Str) -> Bool {
+  // The rules and the mutations both call this, so only this claim would notice a mistake in it.
+  claim result
+    == (@departments.row(department_id) is some(row) and row.details.editors.has(user_id))
+
+  @departments.get(department_id) is some(department) and department.details.editors.has(user_id)
 }

@@ -6,10 +6,16 @@ fn system(name: Name, relies_on: List<Text> = []) -> SavedSystem {
   SavedSystem { details: SystemDetails { name, kind: :infrastructure, relies_on } }
 }
 
+fn department(name: Name, editors: List<Text>) -> SavedDepartment {
+  SavedDepartment { details: DepartmentDetails { name, editors } }
+}
+
 fn sample_state() -> State {
   var sample = State {}
   sample.systems.insert("power", system("Power"))
   sample.systems.insert("lifts", system("Lifts", ["power"]))
+  sample.departments.insert("wards", department("Wards", ["eve"]))
+  sample.departments.insert("labs", department("Labs", ["lee"]))
   sample
 }
 
@@ -41,4 +47,11 @@ test "a system only relies on systems that exist" {
   fax = system("Fax", ["power", "phones"])
   expect not is_allowed("tom", :technician, current => current.systems.put("fax", fax))
   expect not is_allowed("tom", :technician, current => current.systems.remove("power"))
+}
+
+test "only an admin changes departments and their editors" {
+  role = each(Role.reader, :technician, :admin)
+  (may, with_eve) = (role == :admin, department("Labs", ["eve"]))
+  expect is_allowed("eve", role, current => current.departments.put("labs", with_eve)) == may
+  expect is_allowed("eve", role, current => current.departments.remove("labs")) == may
 }

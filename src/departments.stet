@@ -1,0 +1,69 @@
+// What admins do: list the departments, and choose who edits each one's tasks.
+import calls { Edit, Seen }
+import unicode
+import server/backend { Staff, Tx }
+import ./access
+import ./state { SavedDepartment, State }
+
+pub type DepartmentDetails = state.DepartmentDetails
+
+// A department as an admin manages it, with its editors' ids.
+pub data ManagedDepartment { key id: Text, details: DepartmentDetails }
+
+export query list(_admin: Staff, db: State) -> List<ManagedDepartment> {
+  db.departments.all_by(it => it.name).map(row => {
+    ManagedDepartment { id: row.key(), details: row.value().details }
+  })
+}
+
+export mutation add(
+  _admin: Staff,
+  edit db: State,
+  edit tx: Tx,
+  details: DepartmentDetails,
+) -> Text {
+  id = tx.new_id()
+  check_details(db, id, details)
+  db.departments.insert(id, SavedDepartment { details })
+  id
+}
+
+export mutation update(
+  _admin: Staff,
+  edit db: State,
+  id: Text,
+  change: Edit<DepartmentDetails>,
+) -> DepartmentDetails {
+  details = change.over(access.department(db, id).details)
+  check_details(db, id, details)
+  db.departments.put(id, SavedDepartment { details })
+  details
+}
+
+export mutation remove(_admin: Staff, edit db: State, seen: Seen<ManagedDepartment>) {
+  id = seen.value.id
+  seen.check_unchanged(ManagedDepartment { id, details: access.department(db, id).details })
+  db.departments.remove(id)
+}
+
+fn check_details(db: State, id: Str, details: DepartmentDetails) {
+  namesake = db.departments.find(it => it.name, unicode.name_key(details.name))
+  if namesake is some((other_id, _)) and other_id != id {
+    fail calls.invalid("There's already a department with that name.", field: "name")
+  }
+
+  if not details.editors.all(editor => db.names.has(editor)) {
+    fail calls.invalid(
+      "One of those editors no longer has an account. Take them off, and save again."
+    )
+  }
+}
+
+// For someone whose account is being removed.
+pub fn remove_editor(edit db: State, user_id: Str) {
+  for id in db.departments.all().keys() {
+    _ = db.departments.update(id, department => {
+      department.details.editors.retain(editor => editor != user_id)
+    })
+  }
+}

@@ -1,0 +1,85 @@
+import calls { Edit, Seen }
+import server/scenarios { TestClient }
+import ../share/wording { Name }
+import ./account { signed_in }
+import ./binder
+import ./main { play }
+import ./people { invited }
+
+with scenarios
+
+pub fn add_department(name: Name, editors: List<Text> = []) -> Text {
+  signed_in("admin").send(Server.departments.add(DepartmentDetails { name, editors }))
+}
+
+// Returns someone who edits a new department, and its id.
+pub fn editor_of(department: Name, name: Str) -> (TestClient, Text) {
+  (editor, editor_id) = invited(name)
+  (editor, add_department(department, [editor_id]))
+}
+
+pub fn department_named(name: Str) -> ManagedDepartment {
+  all = signed_in("admin").send(Server.departments.list())
+  all.first_where(it => it.details.name == name) else panic("no such department")
+}
+
+pub fn set_editors(department: Str, editors: List<Text>) {
+  seen = department_named(department)
+  change = Edit.of(seen.details, DepartmentDetails { ..seen.details, editors })
+  _ = signed_in("admin").send(Server.departments.update(seen.id, change))
+}
+
+test "an admin chooses a department's editors, and everyone can see who they are" {
+  play(() => {
+    ((eve, pharmacy), (rae, rae_id)) = (editor_of("Pharmacy", "eve"), invited("rae"))
+    expect eve.send(Server.account.me()).edits == [pharmacy]
+    expect rae.send(Server.account.me()).edits.is_empty()
+    expect rae.send(Server.binder.contents()).departments[0].editor_names == ["eve"]
+
+    set_editors("Pharmacy", [rae_id])
+    expect eve.send(Server.account.me()).edits.is_empty()
+    expect rae.send(Server.account.me()).edits == [pharmacy]
+  })
+}
+
+test "nobody but an admin can make themselves an editor" {
+  play(() => {
+    (tom, tom_id) = invited("tom", :technician)
+    _ = add_department("Pharmacy")
+    seen = department_named("Pharmacy")
+    with_tom = DepartmentDetails { name: "Pharmacy", editors: [tom_id] }
+    expect tom.send(Server.departments.update(seen.id, Edit.of(seen.details, with_tom))) fails e
+      and e.kind is :forbidden
+  })
+}
+
+test "a department needs a name of its own, and editors who have accounts" {
+  play(() => {
+    _ = add_department("Pharmacy")
+    expect add_department("pharmacy") fails e and e.message.contains("already a department")
+    expect add_department("Wards", ["nobody"]) fails e and e.message.contains("no longer has")
+  })
+}
+
+test "a department isn't removed from a screen that's out of date" {
+  play(() => {
+    (admin, _) = (signed_in("admin"), editor_of("Pharmacy", "eve"))
+    seen = department_named("Pharmacy")
+    set_editors("Pharmacy", [])
+    expect admin.send(Server.departments.remove(Seen.of(seen))) fails e
+      and e.code == "changed_elsewhere"
+    admin.send(Server.departments.remove(Seen.of(department_named("Pharmacy"))))
+    expect admin.send(Server.departments.list()).is_empty()
+  })
+}
+
+test "withdrawing an invitation takes that person off every department" {
+  play(() => {
+    (admin, (_, eve_id)) = (signed_in("admin"), invited("eve"))
+    admin.send(Server.people.invite("Zed", "zed@example.com", :reader))
+    zed = admin.send(Server.people.list()).first_where(it => it.name == "Zed") else never
+    _ = add_department("Pharmacy", [zed.id, eve_id])
+    admin.send(Server.people.withdraw(zed.id))
+    expect department_named("Pharmacy").details.editors == [eve_id]
+  })
+}
