@@ -1,5 +1,5 @@
 // What's in the binder, as both the server and the page know it.
-import ./wording { Name, Note }
+import ./wording { Name, Note, Steps, Title }
 
 pub table Kind   | label: Str {
   infrastructure | "Infrastructure"
@@ -15,5 +15,34 @@ pub data System { key id: Text, details: SystemDetails }
 
 pub data Department { key id: Text, name: Text, editor_names: List<Text> }
 
-// Each list is in order of name.
-pub data Binder { systems: List<System>, departments: List<Department> }
+// The page makes up a workaround's id, by which a form tells it from the task's others.
+pub type WorkaroundId = Text where it.size <= 64
+
+// `steps` has one step on each line, and `needs` has the ids of the systems that it uses directly.
+pub data Workaround {
+  key id: WorkaroundId,
+  title: Title,
+  steps: Steps = "",
+  needs: List<Text> = [],
+}
+
+// The most preferred comes first.
+pub type Workarounds = List<Workaround>
+  where 1 <= it.size <= 20 and has_distinct_ids(it), "List from 1 to 20 workarounds."
+
+fn has_distinct_ids(workarounds: [Workaround]) -> Bool {
+  workarounds.all(one => workarounds.count(other => other.id == one.id) == 1)
+}
+
+// What an editor writes about a task.
+pub data TaskDetails { title: Title, workarounds: Workarounds }
+
+pub fn TaskDetails.systems_needed(self) -> List<Text> { @workarounds.flat_map(it => it.needs) }
+
+// Who last saved a task or said that it was still right, and when.
+pub data Check { name: Text, at: Moment }
+
+pub data Task { key id: Text, department_id: Text, details: TaskDetails, checked: Check? }
+
+// The systems and the departments are in order of name, and so are each department's tasks.
+pub data Binder { systems: List<System>, departments: List<Department>, tasks: List<Task> }

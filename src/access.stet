@@ -3,7 +3,7 @@
 import calls
 import server/backend { Tx }
 import ./roles { Role }
-import ./state { SavedDepartment, SavedSystem, State }
+import ./state { SavedDepartment, SavedSystem, SavedTask, State }
 
 pub fn may_record_systems(rank: Int) -> Bool { rank >= Role.technician.rank() }
 
@@ -28,4 +28,20 @@ pub fn department(db: State, id: Str) -> SavedDepartment {
 // The ids of the departments whose tasks this user may change.
 pub fn edited_by(db: State, user_id: Str) -> List<Text> {
   db.departments.all().keys().filter(id => db.is_editor(user_id, id))
+}
+
+pub fn check_edits(db: State, tx: Tx, department_id: Str) {
+  // The rules would all hold if every editor were refused, so this claims exactly who is let in.
+  claim succeeds == db.is_editor(tx.user_id, department_id)
+
+  _ = department(db, department_id)
+  if not db.is_editor(tx.user_id, department_id) {
+    fail calls.forbidden("Only this department's editors can change its tasks.")
+  }
+}
+
+pub fn task_to_change(db: State, tx: Tx, id: Str) -> SavedTask {
+  task = db.tasks.get(id) else fail calls.not_found("That task has been removed.")
+  check_edits(db, tx, task.department_id)
+  task
 }

@@ -1,13 +1,14 @@
-import calls { Edit }
+import calls { Edit, Seen }
 import server/access_test { Customer }
 import server/scenarios { TestClient, anonymous }
 import server/two_worlds
 import ../share/model { SystemDetails }
-import ../share/wording { Name }
+import ../share/wording { Name, Title }
 import ./account { joined, signed_in }
 import ./departments { add_department, set_editors }
 import ./main { play }
 import ./people { invited }
+import ./routine_tasks { SeenTask, task_details }
 import ./systems { system_details }
 
 // Everyone shares one binder, so this is about roles. It finds each export by itself, and fails if
@@ -43,6 +44,7 @@ const not_for_visitors = """
   """
 
 const not_for_readers = "{not_for_visitors} /_calls/account/* /_calls/binder/contents"
+const not_for_editors = "{not_for_readers} /_calls/routine_tasks/*"
 const not_for_technicians = "{not_for_readers} /_calls/systems/*"
 
 // This is called for each of two users, on one server.
@@ -53,15 +55,17 @@ fn set_up_users(name: Str) -> Customer {
   admin.send(Server.people.set_disabled(leaver_id, true))
   technician = invited("technician-{name}", :technician).0
   record_systems(technician, name)
-  _ = appoint_editor(invited("editor-{name}").1, name)
+  (editor, editor_id) = invited("editor-{name}")
+  write_tasks(editor, appoint_editor(editor_id, name), name)
   Customer {
-    people: [copy reader],
+    people: [copy editor, copy reader],
     staff: [admin, copy technician],
     staff_only: ["/_calls/departments/*", "/_calls/people/*", "/_calls/systems/*"],
     refused: [
       (signed_out, not_for_visitors),
       (leaver, not_for_visitors),
       (reader, not_for_readers),
+      (editor, not_for_editors),
       (technician, not_for_technicians),
     ],
   }
@@ -81,6 +85,17 @@ fn appoint_editor(editor_id: Text, name: Str) -> Text {
   set_editors(department, [])
   set_editors(department, [editor_id])
   id
+}
+
+fn write_tasks(editor: TestClient, department_id: Text, name: Str) {
+  for what in ["Linen", "Meals"] {
+    details = task_details(Title.of("{what} {name}") else panic("that's short"))
+    id = editor.send(Server.routine_tasks.add(department_id, details))
+    _ = editor.send(Server.routine_tasks.update(id, Edit.of(details, details)))
+    seen = Seen.of(SeenTask { id, details })
+    editor.send(Server.routine_tasks.confirm(seen))
+    if what == "Linen" { editor.send(Server.routine_tasks.remove(seen)) }
+  }
 }
 
 fn unique_name(what: Str, name: Str) -> Name { Name.of("{what} {name}") else panic("that's short") }

@@ -43,6 +43,10 @@ export mutation update(
 export mutation remove(_admin: Staff, edit db: State, seen: Seen<ManagedDepartment>) {
   id = seen.value.id
   seen.check_unchanged(ManagedDepartment { id, details: access.department(db, id).details })
+  if db.has_tasks_in(id) {
+    fail calls.invalid("That department still has tasks. Its editors have to remove them first.")
+  }
+
   db.departments.remove(id)
 }
 

@@ -7,6 +7,7 @@ import ./binder
 import ./departments
 import ./people
 import ./reset
+import ./routine_tasks
 import ./state { database }
 import ./systems
 
@@ -24,6 +25,7 @@ pub fn add(edit router: backend.Router) {
   departments.add_routes(edit router)
   people.add_routes(edit router)
   reset.add_routes(edit router)
+  routine_tasks.add_routes(edit router)
   systems.add_routes(edit router)
   backend.add_sign_out(edit router, database)
   router.background(() => account_mail.send_codes(database))

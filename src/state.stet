@@ -4,7 +4,7 @@ import unicode
 import server/members
 import server/saved_state
 import server/store
-import ../share/model { SystemDetails }
+import ../share/model { SystemDetails, TaskDetails }
 import ../share/wording { Name }
 import ./roles { Role }
 
@@ -32,6 +32,21 @@ pub DepartmentIndexes is store.Indexes<Text, SavedDepartment> {
   }
 }
 
+pub data Checked { user_id: Text, at: Moment }
+pub data SavedTask { department_id: Text, details: TaskDetails, checked: Checked? }
+pub data TaskIndexes { department: store.Index<Text>, title: store.Index<(Text, Text)> }
+
+pub fn SavedTask.title_key(self) -> (Text, Text) {
+  (@department_id, unicode.name_key(@details.title))
+}
+
+pub TaskIndexes is store.Indexes<Text, SavedTask> {
+  fn add_keys(edit self, _id: Text, task: SavedTask) {
+    @department.add(task.department_id)
+    @title.add_unique(task.title_key())
+  }
+}
+
 // Everyone who is signed in may read all of these rows, so none of them is private.
 pub type State {
   // By user id. Show these to others, and not email addresses.
@@ -40,6 +55,7 @@ pub type State {
   pub systems: store.Table<Text, SavedSystem, store.InMemory, SystemIndexes> = store.Table(),
   pub departments: store.Table<Text, SavedDepartment, store.InMemory, DepartmentIndexes> =
     store.Table(),
+  pub tasks: store.Table<Text, SavedTask, store.InMemory, TaskIndexes> = store.Table(),
 }
 
 pub State is store.Tables
@@ -64,7 +80,7 @@ pub State is saved_state.Stored {
   // This runs after every change, whichever mutation, job or sign-up made it. If a rule is broken,
   // nothing is saved.
   fn rules(before: State, after: State, edit tx: saved_state.Tx) {
-    State { names, systems, departments } = after
+    State { names, systems, departments, tasks } = after
 
     only_own_name = names.all_changes(before.names, (member_id, _, _) => member_id == tx.user_id)
     tx.guard_rule(
@@ -81,11 +97,28 @@ pub State is saved_state.Stored {
       departments.all_changes(before.departments, (_, _, _) => tx.role >= Role.admin.rank())
     kept_by_admin = tx.keeps_rule("only an admin changes departments and their editors", by_admin)
     proved require kept_by_admin
+
+    by_editor = tasks.all_changes(before.tasks, (_, old_task, new_task) => {
+      (old_task is not some(was) or before.is_editor(tx.user_id, was.department_id))
+        and (new_task is not some(now) or after.is_editor(tx.user_id, now.department_id))
+    })
+
+    kept_by_editor = tx.keeps_rule("only a department's editors change its tasks", by_editor)
+    proved require kept_by_editor
+
+    own_check = some(Checked { user_id: tx.user_id, at: tx.now })
+    is_signed = tasks.all_changes(before.tasks, (_, _, new_task) => {
+      new_task?.checked is none or new_task?.checked == own_check
+    })
+
+    kept_is_signed =
+      tx.keeps_rule("nobody's name stays on a task that someone else changes", is_signed)
+    proved require kept_is_signed
   }
 
   // These hold for all the rows, so a new release also tests them on the rows that it starts with.
   fn invariants(before: State, after: State, edit checks: saved_state.Checks) {
-    State { systems, .. } = after
+    State { systems, departments, tasks, .. } = after
 
     links_exist = systems.all_new_values(
       before.systems,
@@ -95,12 +128,32 @@ pub State is saved_state.Stored {
     kept_links_exist = checks.keeps_rule("a system only relies on systems that exist", links_exist)
     proved require kept_links_exist
 
+    needs_exist = tasks.all_new_values(
+      before.tasks,
+      task => task.details.systems_needed(),
+      ids => after.has_systems(ids),
+    )
+    kept_needs_exist = checks.keeps_rule("a workaround only needs systems that exist", needs_exist)
+    proved require kept_needs_exist
+
     none_in_use = systems.all_changes(before.systems, (id, _, _) => {
-      systems.has(id) or after.system_relying_on(id) is none
+      systems.has(id) or (after.system_relying_on(id) is none and after.task_needing(id) is none)
     })
 
     kept_none_in_use = checks.keeps_rule("a system that's in use isn't removed", none_in_use)
     proved require kept_none_in_use
+
+    has_department = tasks.all_new_values(
+      before.tasks,
+      task => task.department_id,
+      id => departments.has(id),
+    )
+      and departments.all_changes(
+        before.departments,
+        (id, _, _) => departments.has(id) or not after.has_tasks_in(id),
+      )
+    kept_has_department = checks.keeps_rule("every task has a department", has_department)
+    proved require kept_has_department
   }
 }
 
@@ -112,6 +165,20 @@ pub fn State.system_relying_on(self, id: Str) -> SavedSystem? {
   })
 
   @systems.all().values().first_where(system => system.details.relies_on.has(id))
+}
+
+pub fn State.task_needing(self, id: Str) -> SavedTask? {
+  claim (result is none) == (every task_id: Text {
+    if @tasks.row(task_id) is some(task) {
+      every it in task.details.workarounds { not it.needs.has(id) }
+    }
+  })
+
+  @tasks.all().values().first_where(task => task.details.workarounds.any(it => it.needs.has(id)))
+}
+
+pub fn State.has_tasks_in(self, department_id: Str) -> Bool {
+  @tasks.count_by(it => it.department, department_id) > 0
 }
 
 pub fn State.is_editor(self, user_id: Str, department_id: Str) -> Bool {

@@ -1,5 +1,6 @@
 // These tests break each rule in `State.rules` on purpose. The mutations never do, so nothing else
 // would notice if a rule were weakened or removed.
+import ../share/model { Workaround }
 import ../share/wording { Name }
 
 fn system(name: Name, relies_on: List<Text> = []) -> SavedSystem {
@@ -10,12 +11,23 @@ fn department(name: Name, editors: List<Text>) -> SavedDepartment {
   SavedDepartment { details: DepartmentDetails { name, editors } }
 }
 
+fn task(department_id: Text, needs: List<Text> = [], checked: Checked? = none) -> SavedTask {
+  workaround = Workaround { id: "1", title: "Take the lift", needs }
+  SavedTask {
+    department_id,
+    details: TaskDetails { title: "Move a bed", workarounds: [workaround] },
+    checked,
+  }
+}
+
 fn sample_state() -> State {
   var sample = State {}
   sample.systems.insert("power", system("Power"))
   sample.systems.insert("lifts", system("Lifts", ["power"]))
   sample.departments.insert("wards", department("Wards", ["eve"]))
   sample.departments.insert("labs", department("Labs", ["lee"]))
+  sample.systems.insert("radio", system("Radio"))
+  sample.tasks.insert("bed", task("wards", ["radio"]))
   sample
 }
 
@@ -54,4 +66,26 @@ test "only an admin changes departments and their editors" {
   (may, with_eve) = (role == :admin, department("Labs", ["eve"]))
   expect is_allowed("eve", role, current => current.departments.put("labs", with_eve)) == may
   expect is_allowed("eve", role, current => current.departments.remove("labs")) == may
+}
+
+test "only a department's editors change its tasks" {
+  (user_id, role) = (each("eve", "lee", "rae", ""), each(Role.reader, :admin))
+  expect is_allowed(user_id, role, current => current.tasks.put("bed", task("wards")))
+    == (user_id == "eve")
+  expect is_allowed(user_id, role, current => current.tasks.remove("bed")) == (user_id == "eve")
+  expect is_allowed(user_id, role, current => current.tasks.put("new", task("labs")))
+    == (user_id == "lee")
+  expect not is_allowed(user_id, role, current => current.tasks.put("bed", task("labs")))
+}
+
+test "nobody's name stays on a task that someone else changes" {
+  checked = Checked { user_id: each("eve", "lee"), at: Moment.epoch() + each(0s, 24h) }
+  expect is_allowed("eve", current => current.tasks.put("bed", task("wards", [], checked)))
+    == (checked == Checked { user_id: "eve", at: Moment.epoch() })
+}
+
+test "a task's systems and its department exist" {
+  expect not is_allowed("eve", current => current.tasks.put("bed", task("wards", ["fax"])))
+  expect not is_allowed("tom", :technician, current => current.systems.remove("radio"))
+  expect not is_allowed("ada", :admin, current => current.departments.remove("wards"))
 }

@@ -36,6 +36,12 @@ export mutation remove(edit db: State, edit tx: Tx, seen: Seen<System>) {
     )
   }
 
+  if db.task_needing(id) is some(task) {
+    fail calls.invalid(
+      "A workaround for “{task.details.title}” needs {saved.details.name}, so it can't be removed."
+    )
+  }
+
   db.systems.remove(id)
 }
 

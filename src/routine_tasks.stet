@@ -1,0 +1,67 @@
+// What editors do: list their department's routine tasks, and the workarounds for each.
+import calls { Edit, Seen }
+import server/backend { Tx }
+import ../share/model { TaskDetails }
+import ./access
+import ./state { Checked, SavedTask, State }
+import ./systems
+
+// A task as its editor saw it, when they chose to confirm or remove it.
+pub data SeenTask { key id: Text, details: TaskDetails }
+
+export mutation add(
+  edit db: State,
+  edit tx: Tx,
+  department_id: Text,
+  details: TaskDetails,
+) -> Text {
+  access.check_edits(db, tx, department_id)
+  id = tx.new_id()
+  task = row_to_save(db, tx, id, department_id, details)
+  db.tasks.insert(id, task)
+  id
+}
+
+export mutation update(
+  edit db: State,
+  edit tx: Tx,
+  id: Text,
+  change: Edit<TaskDetails>,
+) -> TaskDetails {
+  saved = access.task_to_change(db, tx, id)
+  details = change.over(saved.details)
+  task = row_to_save(db, tx, id, saved.department_id, details)
+  db.tasks.put(id, task)
+  details
+}
+
+// Records that the task is still right as it stands.
+export mutation confirm(edit db: State, edit tx: Tx, seen: Seen<SeenTask>) {
+  saved = unchanged_task(db, tx, seen)
+  db.tasks.put(seen.value.id, SavedTask { ..saved, checked: checked_now(tx) })
+}
+
+export mutation remove(edit db: State, edit tx: Tx, seen: Seen<SeenTask>) {
+  _ = unchanged_task(db, tx, seen)
+  db.tasks.remove(seen.value.id)
+}
+
+fn unchanged_task(db: State, tx: Tx, seen: Seen<SeenTask>) -> SavedTask {
+  id = seen.value.id
+  saved = access.task_to_change(db, tx, id)
+  seen.check_unchanged(SeenTask { id, details: saved.details })
+  saved
+}
+
+// Returns the row to save, or fails with what's wrong. Saving a task counts as checking it.
+fn row_to_save(db: State, tx: Tx, id: Str, department_id: Text, details: TaskDetails) -> SavedTask {
+  task = SavedTask { department_id, details, checked: checked_now(tx) }
+  if db.tasks.find(it => it.title, task.title_key()) is some((other_id, _)) and other_id != id {
+    fail calls.invalid("This department already has a task with that name.", field: "title")
+  }
+
+  systems.check_all_exist(db, details.systems_needed())
+  task
+}
+
+fn checked_now(tx: Tx) -> Checked { Checked { user_id: tx.user_id, at: tx.now } }
