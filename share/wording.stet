@@ -1,11 +1,17 @@
 // The kinds of text that people write in the binder. A form shows the message after each `where`.
+import ./patient_details { names_a_patient }
 
-pub type Name = Text
+// Every other kind is one of these, so no call can save text that skips the test.
+type Impersonal = Text
+  where not names_a_patient(it),
+    "This looks like a patient's number or date of birth. The binder mustn't hold patient information."
+
+pub type Name = Impersonal
   where not it.is_blank() and it.char_count() <= 60, "Enter a name of up to 60 characters."
 
-pub type Note = Text where it.char_count() <= 300, "Keep this to 300 characters."
+pub type Note = Impersonal where it.char_count() <= 300, "Keep this to 300 characters."
 
-pub type Title = Text
+pub type Title = Impersonal
   where not it.is_blank() and it.char_count() <= 120, "Enter a few words, in up to 120 characters."
 
-pub type Steps = Text where it.char_count() <= 2_000, "Keep the steps to 2,000 characters."
+pub type Steps = Impersonal where it.char_count() <= 2_000, "Keep the steps to 2,000 characters."

@@ -139,3 +139,20 @@ test "a task is added once, even if the server crashes and the call is sent agai
     expect all_tasks(eve).map(it => it.id) == [id]
   })
 }
+
+test "the server refuses a patient's details, and a task with no workaround, from any caller" {
+  play(() => {
+    (eve, wards) = editor_of("Wards", "eve")
+    good =
+      `{"department_id":"ID","details":{"title":"Order","workarounds":[WAY]}}`.replace("ID", wards)
+    way = `{"id":"1","title":"Ring","steps":"Dial"}`
+    post = "/_calls/routine_tasks/add"
+
+    reply =
+      eve.post(post, good.replace("WAY", way).replace(each("Order", "Ring", "Dial"), "MRN 4410298"))
+    expect reply.status() == 400 and reply.contains("mustn't hold patient information")
+    expect eve.post(post, good.replace("WAY", each("", "{way},{way}"))).status() == 400
+    expect all_tasks(eve).is_empty()
+    expect eve.post(post, good.replace("WAY", way)).status() == 200
+  })
+}
