@@ -10,6 +10,7 @@ import ./main { play }
 import ./people { invited }
 import ./routine_tasks { SeenTask, task_details }
 import ./systems { system_details }
+import ./example
 
 // Everyone shares one binder, so this is about roles. It finds each export by itself, and fails if
 // someone can use one that isn't listed for them below.
@@ -34,6 +35,8 @@ test "only an admin can tell what someone's email address is" with scenarios {
       () => admin.post_call(Server.people.invite("Ann", "ann@example.com", :reader)),
       () => admin.post_call(Server.people.invite("Ann", "amy@example.com", :reader)),
     )
+    expect bo.send(Server.example.load()) fails e and e.kind is :forbidden
+    expect anonymous().send(Server.example.load()) fails e and e.kind is :signed_out
   })
 }
 
@@ -60,7 +63,9 @@ fn set_up_users(name: Str) -> Customer {
   Customer {
     people: [copy editor, copy reader],
     staff: [admin, copy technician],
-    staff_only: ["/_calls/departments/*", "/_calls/people/*", "/_calls/systems/*"],
+    staff_only: [
+      "/_calls/departments/*", "/_calls/example/*", "/_calls/people/*", "/_calls/systems/*",
+    ],
     refused: [
       (signed_out, not_for_visitors),
       (leaver, not_for_visitors),

@@ -5,6 +5,7 @@ import ./account
 import ./account_mail
 import ./binder
 import ./departments
+import ./example
 import ./people
 import ./reset
 import ./routine_tasks
@@ -23,6 +24,7 @@ pub fn add(edit router: backend.Router) {
   account.add_routes(edit router)
   binder.add_routes(edit router)
   departments.add_routes(edit router)
+  example.add_routes(edit router)
   people.add_routes(edit router)
   reset.add_routes(edit router)
   routine_tasks.add_routes(edit router)

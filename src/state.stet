@@ -33,6 +33,8 @@ pub DepartmentIndexes is store.Indexes<Text, SavedDepartment> {
 }
 
 pub data Checked { user_id: Text, at: Moment }
+
+// Only a task from the example is unchecked.
 pub data SavedTask { department_id: Text, details: TaskDetails, checked: Checked? }
 pub data TaskIndexes { department: store.Index<Text>, title: store.Index<(Text, Text)> }
 

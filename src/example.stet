@@ -1,0 +1,29 @@
+// Fills an empty binder with the made-up hospital.
+import calls
+import server/backend { Staff, Tx }
+import ./example_hospital
+import ./state { DepartmentDetails, SavedDepartment, SavedSystem, SavedTask, State }
+import ./systems
+
+// Only a department's editors may add its tasks, so the admin becomes an editor of each. The tasks
+// are left unchecked, by which the page labels them as examples.
+export mutation load(_admin: Staff, edit db: State, edit tx: Tx) {
+  if db.systems.size() > 0 or db.departments.size() > 0 {
+    fail calls.invalid("The example can only be loaded into an empty binder.")
+  }
+
+  for system in example_hospital.systems() {
+    systems.check_all_exist(db, system.details.relies_on)
+    db.systems.insert(system.id, SavedSystem { details: system.details })
+  }
+
+  for (name, tasks) in example_hospital.departments() {
+    department_id = tx.new_id()
+    department = SavedDepartment { details: DepartmentDetails { name, editors: [tx.user_id] } }
+    db.departments.insert(department_id, department)
+    for details in tasks {
+      systems.check_all_exist(db, details.systems_needed())
+      db.tasks.insert(tx.new_id(), SavedTask { department_id, details, checked: none })
+    }
+  }
+}

@@ -1,0 +1,40 @@
+import server/scenarios { TestClient }
+import ./account { signed_in }
+import ./binder
+import ./departments { add_department }
+import ./main { play }
+import ./people { invited }
+import ./systems { add_system }
+
+with scenarios
+
+// Loads the example, and returns the admin, who then edits all of its departments.
+pub fn with_example() -> TestClient {
+  admin = signed_in("admin")
+  admin.send(Server.example.load())
+  admin
+}
+
+test "an admin loads the example, which nobody has vouched for" {
+  play(() => {
+    expect invited("tom", :technician).0.send(Server.example.load()) fails e
+      and e.kind is :forbidden
+    admin = with_example()
+    contents = admin.send(Server.binder.contents())
+    expect (contents.systems.size, contents.departments.size, contents.tasks.size) == (20, 5, 10)
+    expect contents.tasks.all(task => task.checked is none)
+    expect admin.send(Server.account.me()).edits.size == 5
+  })
+}
+
+test "the example is never mixed into a binder that has been started" {
+  play(() => {
+    _ = if each(true, false) {
+      add_department("Wards")
+    } else {
+      add_system(signed_in("admin"), "Fax")
+    }
+
+    expect with_example() fails e and e.message.contains("empty binder")
+  })
+}
