@@ -7,7 +7,7 @@ pub spec fn is_down(systems: [System], ticked: [Text], id: Text) -> Bool {
   any links: Int { is_down_within(systems, ticked, id, links) }
 }
 
-spec fn is_down_within(systems: [System], ticked: [Text], id: Text, links: Int) -> Bool {
+pub spec fn is_down_within(systems: [System], ticked: [Text], id: Text, links: Int) -> Bool {
   decreases max(links, 0)
 
   ticked.has(id)
