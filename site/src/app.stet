@@ -3,12 +3,15 @@ import calls { CallError }
 import site
 import ./layout { Layout }
 import ./account_screen
+import ./binder_screen
 import ./people_screen
 import ./reset_screens
 import ./sign_in { SignInForm }
 import ./systems_screen
 
-const config = site.Config {}
+// The server doesn't know a reader's ticks, so it mustn't draw a screen for them. The code comes in
+// one piece, since the network may have failed by the time that another is needed.
+const config = site.Config { render: :in_browser, split_by_screen: false }
 
 // This takes a screen's place if there's no such address, or if a query that the screen awaits is
 // refused.

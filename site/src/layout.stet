@@ -2,6 +2,7 @@
 import avatar { Avatar }
 import icons { Icon }
 import router
+import widgets/dialog
 import widgets/menus
 import widgets/toasts
 import ../../src/account
@@ -29,6 +30,8 @@ pub view Shell(children: view()) in Layout {
     <header>
       <a class="brand" href="/"><Icon name={icons.book_open_check}/>"Downtime Binder"</a>
       <nav>
+        <NavLink section="" icon={icons.life_buoy} label="Binder"/>
+        <NavLink section="systems" icon={icons.network} label="Systems"/>
         if @me.is_admin {
           <NavLink section="people" icon={icons.users} label="People"/>
         }
@@ -37,6 +40,7 @@ pub view Shell(children: view()) in Layout {
     </header>
     children()
     <toasts.ToastList/>
+    <dialog.ConfirmDialog/>
   </div>
 }
 

@@ -2,7 +2,7 @@
 import ../../src/binder
 import ./layout { Shell }
 
-view SystemsScreen() at "/" in Shell {
+view SystemsScreen() at "/systems" in Shell {
   live contents = await Server.binder.contents()
 
   <title>"Systems"</title>

@@ -1,0 +1,15 @@
+// Finds things in the binder by their ids.
+import ../../share/model { Department, System }
+
+pub fn system_name(systems: [System], id: Str) -> Text {
+  systems.first_where(system => system.id == id)?.details.name else "A removed system"
+}
+
+// The names come in alphabetical order, and each just once.
+pub fn system_names(systems: [System], ids: [Text]) -> List<Text> {
+  systems.filter(system => ids.has(system.id)).map(system => Text(system.details.name))
+}
+
+pub fn department_name(departments: [Department], id: Str) -> Text {
+  departments.first_where(department => department.id == id)?.name else "A removed department"
+}

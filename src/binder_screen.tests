@@ -1,0 +1,159 @@
+// The reader's screen, with the example hospital. The answers here were worked out by hand.
+import calls { Edit }
+import test_tabs { BrowserTab, css, open_tab }
+import server/scenarios { becomes_true, wait }
+import ../share/model { SystemDetails }
+import ./account { sign_in_by_form, signed_in }
+import ./example { with_example }
+import ./main { play }
+import ./people { invited }
+import ./systems { system_named }
+
+with scenarios, test_tabs
+
+pub fn offered(tab: BrowserTab, task: Str) -> Text {
+  tab.texts(css("article[aria-label='{task}'] h4"))[0]
+}
+
+fn counts(tab: BrowserTab) -> List<Text> { tab.texts(css(".counts strong")) }
+
+fn readers_tab(name: Str) -> BrowserTab { invited(name).0.open_tab("/") }
+
+test "an admin loads the example from the empty binder, and a reader isn't offered that" {
+  play(() => {
+    expect not readers_tab("rae").is_visible("Load the example")
+    tab = signed_in("admin").open_tab("/")
+    tab.click("Load the example")
+    tab.click("Load it")
+    expect counts(tab) == ["10", "0", "0"] and tab.count(css(".badge", text: "Example")) == 10
+  })
+}
+
+test "one tick moves every task to its first workaround that still works" {
+  play(() => {
+    _ = with_example()
+    tab = readers_tab("rae")
+    tab.click("Hospital network")
+    expect tab.texts(css("article h4")) == [
+      "Call Imaging on the red phone",
+      "View it at the scanner",
+      "Tell the person in charge of your area",
+      "Call the ward's red phone",
+      "Send it by tube with a paper form",
+      "Use the cabinet's override",
+      "Radio the elevator marshal",
+      "Radio the porters' lodge",
+      "Tell the person in charge of your area",
+      "Leave a paper requisition",
+    ]
+    expect counts(tab) == ["2", "6", "2"]
+    expect tab.is_visible("Down: Hospital network. That takes out 13 other systems.")
+    expect tab.count(css(".tick", showing: "Also down")) == 13
+  })
+}
+
+test "a skipped workaround says why, and its steps aren't shown" {
+  play(() => {
+    tab = with_example().open_tab("/")
+    tab.click("Hospital network")
+    porter = "article[aria-label='Reach a porter']"
+    expect tab.texts(css("{porter} .status")) == ["Choice 3 of 4"]
+    expect tab.texts(css("{porter} .ruled-out")) == [
+      "Book on a ward smartphone needs Porter dispatch → Staff sign-in → Hospital network",
+      "Page the head porter needs Pagers → Desk phones → Hospital network",
+    ]
+    expect tab.texts(css("{porter} .steps li")) == [
+      "Take the radio from the downtime box.",
+      "Call the lodge on channel 2.",
+      "Give your ward and the job, but no names.",
+    ]
+    expect tab.texts(css("{porter} .needs")) == ["Needs Two-way radios"]
+  })
+}
+
+test "ticks add up, last through a reload, and can be taken back" {
+  play(() => {
+    tab = with_example().open_tab("/")
+    for system in ["Wi-Fi", "Desk phones", "Two-way radios"] { tab.click(system) }
+    wait(3h)
+    tab.reload()
+    expect offered(tab, "Reach a porter") == "Send a runner to the lodge"
+    expect tab.is_visible("First ticked 3 hours ago")
+    tab.click("Desk phones")
+    expect offered(tab, "Reach a porter") == "Page the head porter"
+    tab.click("Clear ticks")
+    expect counts(tab) == ["10", "0", "0"]
+  })
+}
+
+test "a reader narrows the list by words, by department and by standing" {
+  play(() => {
+    tab = with_example().open_tab("/")
+    tab.click("Hospital network")
+    tab.type("Find a task", "PHONE urgent")
+    expect tab.texts(css("h3")) == ["Request an urgent X-ray", "Report an urgent result"]
+    tab.type("Find a task", "")
+    tab.type("Department", "Laboratory")
+    expect counts(tab) == ["1", "1", "1"]
+    tab.click("No workaround left 1")
+    expect tab.texts(css("h3")) == ["Print specimen labels"]
+    tab.click("Clear ticks")
+    expect tab.is_visible("No task matches.")
+    tab.visit("/?department=gone")
+    expect tab.count(css("h3")) == 10
+  })
+}
+
+test "one reader's ticks don't reach another, even the next person at the same computer" {
+  play(() => {
+    _ = (with_example(), invited("rae"))
+    (ward_computer, elsewhere) = (open_tab("/"), readers_tab("sam"))
+    sign_in_by_form(ward_computer, "rae", "a-password")
+    ward_computer.click("Essential power")
+    elsewhere.click("Two-way radios")
+    wait(1m)
+    elsewhere.reload()
+    expect counts(ward_computer) == ["0", "6", "4"] and counts(elsewhere) == ["10", "0", "0"]
+    expect not ward_computer.is_checked("Two-way radios")
+
+    ward_computer.click("Account")
+    ward_computer.click("Sign out")
+    sign_in_by_form(ward_computer, "sam", "a-password")
+    expect counts(ward_computer) == ["10", "0", "0"]
+  })
+}
+
+test "an open binder goes on working when the server can't be reached" {
+  play(() => {
+    tab = with_example().open_tab("/")
+    tab.set_network(:offline)
+    wait(10m)
+    tab.click("Hospital network")
+    tab.type("Department", "Portering")
+    wait(10m)
+    tab.click("Two-way radios")
+    expect tab.texts(css("h4"))
+      == ["Tell the person in charge of your area", "Send a runner to the lodge"]
+  })
+}
+
+test "ticks work on a device whose storage is full" {
+  play(() => {
+    tab = with_example().open_tab("/")
+    tab.set_storage_full(true)
+    tab.click("Hospital network")
+    tab.click("Two-way radios")
+    expect offered(tab, "Reach a porter") == "Send a runner to the lodge"
+  })
+}
+
+test "a link that's recorded during an outage takes a workaround off a reader's screen" {
+  play(() => {
+    (admin, tab) = (with_example(), readers_tab("rae"))
+    tab.click("Hospital network")
+    radios = system_named(admin, "Two-way radios")
+    over_wifi = SystemDetails { ..radios.details, relies_on: ["wifi"] }
+    _ = admin.send(Server.systems.update(radios.id, Edit.of(radios.details, over_wifi)))
+    expect becomes_true(2s, () => offered(tab, "Reach a porter") == "Send a runner to the lodge")
+  })
+}
