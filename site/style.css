@@ -17,6 +17,15 @@
 .divider > .sheet { border-top: 2px solid var(--primary); border-start-start-radius: 0 }
 .sheet { overflow: hidden; border: 1px solid var(--border); border-radius: var(--radius); background: var(--card) }
 
+/* A main column, with short notes in its margin. */
+.with-margin { display: grid; grid-template-columns: minmax(0, 1fr) 20rem; align-items: start; gap: 2rem }
+.with-margin > aside { display: grid; gap: 1.75rem }
+.with-margin > aside > section { display: grid; gap: .5rem; margin: 0; padding: 0; border: 0 }
+.with-margin > aside :is(h2, p) { margin: 0 }
+.with-margin > aside .status { white-space: normal }
+@media (max-width: 60rem) { .with-margin { grid-template-columns: minmax(0, 1fr) } }
+h1 { overflow-wrap: anywhere }
+
 .sign-in { width: 100%; max-width: 24rem; margin-inline: auto }
 .signed-out { visibility: hidden }
 .sign-in-again { width: 26rem; border: 0; background: none; box-shadow: none }

@@ -3,7 +3,9 @@
 .stopped { background: var(--down-wash) }
 header { display: grid; align-content: start; gap: .3rem }
 header .row { --gap: .5rem; font-size: .875em }
-h3 { color: var(--primary-text); font-size: 1rem }
+h3 { font-size: 1rem }
+h3 a { color: var(--primary-text) }
+h3 a:not(:hover) { text-decoration: none }
 h4 { display: flex; align-items: center; gap: .45rem; font-size: 1.05rem; font-weight: 600 }
 .answer { display: grid; align-content: start; gap: .6rem }
 .offered { display: grid; gap: .3rem }

@@ -27,7 +27,7 @@ pub view AdviceRow(systems: [System], outage: Outage, advice: Advice) {
 
   <article class="advice {@standing.name}" aria-label={advice.task.details.title}>
     <header>
-      <h3>{advice.task.details.title}</h3>
+      <h3><a href="/tasks/{advice.task.id}">{advice.task.details.title}</a></h3>
       <p class="row">
         <span class="status {@standing.tone}">
           if @standing is :fallback {

@@ -8,6 +8,8 @@ import ./people_screen
 import ./reset_screens
 import ./sign_in { SignInForm }
 import ./systems_screen
+import ./task_screen
+import ./tasks_screen
 
 // The server doesn't know a reader's ticks, so it mustn't draw a screen for them. The code comes in
 // one piece, since the network may have failed by the time that another is needed.

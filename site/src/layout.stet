@@ -31,6 +31,7 @@ pub view Shell(children: view()) in Layout {
       <a class="brand" href="/"><Icon name={icons.book_open_check}/>"Downtime Binder"</a>
       <nav>
         <NavLink section="" icon={icons.life_buoy} label="Binder"/>
+        <NavLink section="tasks" icon={icons.clipboard_list} label="Tasks"/>
         <NavLink section="systems" icon={icons.network} label="Systems"/>
         if @me.is_admin {
           <NavLink section="people" icon={icons.users} label="People"/>
@@ -61,6 +62,15 @@ view AccountMenu(name: Str) {
     <menus.MenuLink href="/account">"Change password"</menus.MenuLink>
     <menus.MenuItem on.click={Server.sign_out("/")}>"Sign out"</menus.MenuItem>
   </menus.Menu>
+}
+
+// Takes the place of a screen whose subject has been removed.
+pub view Missing(message: Str, back: Href, label: Str) {
+  <title>{message}</title>
+  <main class="flow narrow">
+    <h1>{message}</h1>
+    <a href={back}>{label}</a>
+  </main>
 }
 
 // An input and its label. If what's typed is refused, Stet puts the reason after the label, inside
