@@ -26,9 +26,11 @@ pub data Workaround {
   needs: List<Text> = [],
 }
 
+pub const max_workarounds = 20
+
 // The most preferred comes first.
 pub type Workarounds = List<Workaround>
-  where 1 <= it.size <= 20 and has_distinct_ids(it), "List from 1 to 20 workarounds."
+  where 1 <= it.size <= max_workarounds and has_distinct_ids(it), "List from 1 to 20 workarounds."
 
 fn has_distinct_ids(workarounds: [Workaround]) -> Bool {
   workarounds.all(one => workarounds.count(other => other.id == one.id) == 1)

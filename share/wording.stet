@@ -2,7 +2,7 @@
 import ./patient_details { names_a_patient }
 
 // Every other kind is one of these, so no call can save text that skips the test.
-type Impersonal = Text
+pub type Impersonal = Text
   where not names_a_patient(it),
     "This looks like a patient's number or date of birth. The binder mustn't hold patient information."
 

@@ -26,6 +26,9 @@
 @media (max-width: 60rem) { .with-margin { grid-template-columns: minmax(0, 1fr) } }
 h1 { overflow-wrap: anywhere }
 
+.picker { display: grid; gap: .35rem }
+.workaround-cards > li { align-items: start }
+
 .sign-in { width: 100%; max-width: 24rem; margin-inline: auto }
 .signed-out { visibility: hidden }
 .sign-in-again { width: 26rem; border: 0; background: none; box-shadow: none }

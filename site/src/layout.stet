@@ -1,5 +1,6 @@
 // What the screens share.
 import avatar { Avatar }
+import drafts
 import icons { Icon }
 import router
 import widgets/dialog
@@ -40,6 +41,7 @@ pub view Shell(children: view()) in Layout {
       <div class="row"><AccountMenu name={@me.name}/></div>
     </header>
     children()
+    <drafts.UnsavedDrafts/>
     <toasts.ToastList/>
     <dialog.ConfirmDialog/>
   </div>

@@ -115,6 +115,7 @@ view EditorButtons(task: Task, is_all_shown: Bool) {
       <Icon name={icons.check}/>
       "Still correct"
     </button>
+    <a class="button primary" href="/tasks/{task.id}/edit"><Icon name={icons.pencil}/>"Edit"</a>
   </div>
 }
 

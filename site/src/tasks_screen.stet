@@ -1,9 +1,11 @@
 // Every task in the binder.
 import fields
+import icons { Icon }
 import locale
 import extra/data_table { DataTable }
 import ../../share/model { Binder }
 import ../../share/review { Finding, review }
+import ../../src/account
 import ../../src/binder
 import ./freshness { Freshness, freshness_of }
 import ./layout { Shell }
@@ -36,6 +38,7 @@ fn TaskRow.new(contents: Binder, finding: Finding, now: Moment) -> TaskRow {
 
 view TasksScreen() at "/tasks" in Shell {
   live contents = await Server.binder.contents()
+  live me = await Server.account.me()
   var now = Clock.now()
 
   live rows = review(@contents.systems, @contents.tasks).map(it => TaskRow(@contents, it, @now))
@@ -58,6 +61,9 @@ view TasksScreen() at "/tasks" in Shell {
         <h1>"Tasks"</h1>
         <p>"Each department keeps its own routine tasks, and checks them once a year."</p>
       </hgroup>
+      if not @me.edits.is_empty() {
+        <a class="button primary" href="/tasks/new"><Icon name={icons.plus}/>"New task"</a>
+      }
     </header>
     <DataTable table={@table} label="Tasks" empty="No tasks have been listed yet.">
       view cell(row, field) {

@@ -1,0 +1,140 @@
+// The fields of a task, for both a new one and one that's being changed.
+import editing { Draft }
+import icons { Icon }
+import page
+import extra/sortable { Sortable }
+import ../../share/model { System, TaskDetails, Workaround, WorkaroundId, max_workarounds }
+import ../../share/review
+import ./layout { Field }
+import ./system_picker { SystemPicker }
+import ./weak_points { WeakPoints }
+
+pub fn add_workaround(edit draft: Draft<TaskDetails>, id: Str) {
+  draft.workarounds.add().id.set(WorkaroundId.of(id) else panic("a UUID is short enough"))
+}
+
+// The workarounds as far as they've been written.
+fn written_so_far(draft: Draft<TaskDetails>) -> List<Workaround> {
+  draft.workarounds.map(row => Workaround {
+    id: row.id.value() else "",
+    title: row.title.value() else "Untitled workaround",
+    needs: row.needs.value() else [],
+  })
+}
+
+pub view TaskFields(systems: [System], edit draft: Draft<TaskDetails>) {
+  live workarounds = written_so_far(@draft)
+
+  fn move(from: Size, to: Size) {
+    row = @draft.workarounds.remove(from)
+    @draft.workarounds.insert(to, row)
+  }
+
+  <Field label="Task" placeholder="Such as: Reach a porter" value={edit @draft.title} required/>
+  <hgroup>
+    <h2>"Workarounds"</h2>
+    <p>"Put the best one first. Drag a handle, or press it and use the arrow keys, to reorder."</p>
+  </hgroup>
+  <Sortable
+    items={@workarounds}
+    id={it => Text(it.id)}
+    name={it => Text(it.title)}
+    label="Workarounds"
+    by_handle_only={true}
+    class="workaround-cards"
+    on.move={move(value.from.index, value.to.index)}
+  >
+    view row(workaround) {
+      if @workarounds.find_where(it => it.id == workaround.id) is some(at) {
+        <WorkaroundFields
+          systems={systems}
+          number={at + 1}
+          may_remove={@workarounds.size > 1}
+          draft={edit @draft.workarounds[at]}
+          on.remove={_ = @draft.workarounds.remove(at)}
+        />
+      }
+    }
+  </Sortable>
+  <div>
+    <button
+      type="button"
+      disabled={@workarounds.size >= max_workarounds}
+      on.click={add_workaround(edit @draft, page.uuid())}
+    >
+      <Icon name={icons.plus}/>
+      "Add a workaround"
+    </button>
+  </div>
+}
+
+view WorkaroundFields(
+  systems: [System],
+  number: Int,
+  may_remove: Bool,
+  edit draft: Draft<Workaround>,
+  on.remove,
+) {
+  <div class="workaround-fields">
+    <div class="row">
+      <h3>"Choice {number}"</h3>
+      if may_remove {
+        <button
+          type="button"
+          class="ghost icon small end"
+          aria-label="Remove choice {number}"
+          on.click={on.remove()}
+        >
+          <Icon name={icons.trash_2}/>
+        </button>
+      }
+    </div>
+    <Field
+      label="What to do"
+      aria-label="What to do for choice {number}"
+      value={edit @draft.title}
+      required
+    />
+    <div>
+      <label>
+        "Steps"
+        <textarea aria-label="Steps for choice {number}" value={edit @draft.steps}></textarea>
+        <small>"Write one on each line, and they're numbered for you."</small>
+      </label>
+    </div>
+    <SystemPicker
+      label="Systems it needs"
+      name="Systems it needs for choice {number}"
+      hint="Add only those that it uses directly. The binder knows what they rely on."
+      systems={systems}
+      chosen={edit @draft.needs}
+    />
+  </div>
+}
+
+// Reviews the task as it's typed, so that its editor can close a gap before saving.
+pub view EditorNotes(systems: [System], draft: Draft<TaskDetails>) {
+  live failures = review.single_failures(systems)
+  live workarounds = written_so_far(draft)
+  live weak_points = review.weak_points(@failures, @workarounds)
+
+  <aside>
+    <section>
+      <h2>"Weak points"</h2>
+      if @weak_points.is_empty() {
+        <p class="status success">"None, if every system that's needed is listed."</p>
+      } else {
+        <p class="muted">
+          "Any one of these would defeat every workaround. Is there a way that does without it?"
+        </p>
+        <WeakPoints systems={systems} workarounds={@workarounds} weak_points={@weak_points}/>
+      }
+    </section>
+    <section>
+      <h2>"No patient information"</h2>
+      <p class="muted">
+        "Everyone in the hospital can read and print this. Never put a patient's name, number or date of birth in it, even as an example."
+      </p>
+    </section>
+  </aside>
+}
