@@ -6,6 +6,7 @@ import ./account_screen
 import ./binder_screen
 import ./people_screen
 import ./reset_screens
+import ./review_screen
 import ./sign_in { SignInForm }
 import ./systems_screen
 import ./task_form_screens

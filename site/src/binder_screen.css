@@ -12,7 +12,7 @@ aside { position: sticky; top: var(--look-bars); max-height: calc(100dvh - var(-
 
 .filters, .counts { display: flex; flex-wrap: wrap; gap: .5rem }
 .filters input { flex: 2 1 9rem; width: auto; min-width: 0 }
-.filters select { flex: 1 1 9rem; width: auto; min-width: 0 }
+.filters :global(select) { flex: 1 1 9rem; width: auto; min-width: 0 }
 .counts button { padding-inline: .6rem; font-size: .875rem; font-weight: 400 }
 .counts [aria-pressed=true] { border-color: var(--primary); box-shadow: 0 0 0 1px var(--primary) }
 

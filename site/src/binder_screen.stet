@@ -9,6 +9,7 @@ import ../../share/model { Binder }
 import ../../share/outage { Outage }
 import ../../src/binder
 import ./advice_row { AdviceRow, Standing, standing_of }
+import ./department_filter { DepartmentFilter, is_shown }
 import ./layout { Shell }
 import ./lookup
 import ./tick_list { TickList }
@@ -89,24 +90,15 @@ view AdviceList(contents: Binder, outage: Outage, all_advice: [Advice], edit dep
   var search = ""
   var standing: Standing? = none
 
-  // A bookmark may name a department that has since been removed.
-  live is_narrowed = contents.departments.any(it => it.id == @department)
   live found = all_advice.filter(advice => {
-    (not @is_narrowed or advice.task.department_id == @department) and matches(advice, @search)
+    is_shown(contents.departments, @department, advice.task) and matches(advice, @search)
   })
 
   live shown = @found.filter(advice => @standing is none or @standing == standing_of(advice))
 
   <div class="filters" data-never-store="">
     <input type="search" aria-label="Find a task" placeholder="Find a task" value={edit @search}/>
-    <select
-      aria-label="Department"
-      value={if @is_narrowed { @department } else { "" }}
-      on.change={@department = value}
-    >
-      <option value="">"All departments"</option>
-      for it in contents.departments { <option value={it.id}>{it.name}</option> }
-    </select>
+    <DepartmentFilter departments={contents.departments} chosen={edit @department}/>
     <div class="counts" role="group" aria-label="Show only">
       for it in Standing.all key it {
         <button

@@ -33,6 +33,7 @@ pub view Shell(children: view()) in Layout {
       <nav>
         <NavLink section="" icon={icons.life_buoy} label="Binder"/>
         <NavLink section="tasks" icon={icons.clipboard_list} label="Tasks"/>
+        <NavLink section="review" icon={icons.shield_alert} label="Review"/>
         <NavLink section="systems" icon={icons.network} label="Systems"/>
         if @me.is_admin {
           <NavLink section="people" icon={icons.users} label="People"/>
