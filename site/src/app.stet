@@ -8,6 +8,7 @@ import ./people_screen
 import ./reset_screens
 import ./review_screen
 import ./sign_in { SignInForm }
+import ./system_screen
 import ./systems_screen
 import ./task_form_screens
 import ./task_screen

@@ -1,0 +1,86 @@
+// The list of systems, and each system's own screen.
+import test_tabs { BrowserTab, css }
+import server/scenarios { wait }
+import ./example { with_example }
+import ./main { play }
+import ./people { invited }
+import ./task_forms { pick }
+
+with scenarios, test_tabs
+
+fn listed(tab: BrowserTab, title: Str) -> List<Text> {
+  tab.texts(css("section[aria-label='{title}'] a"))
+}
+
+fn row_of(tab: BrowserTab, name: Str) -> List<Text> {
+  tab.texts(css("tbody td"))
+      .chunks(5)
+      .map(row => List.filled_by(5, at => row[at]))
+      .first_where(row => row[0] == name)
+    else []
+}
+
+test "the list says what each system relies on, and what would go with it" {
+  play(() => {
+    tab = with_example().open_tab("/systems")
+    expect row_of(tab, "Essential power") == ["Essential power", "Infrastructure", "", "17", "4"]
+    expect row_of(tab, "Staff sign-in")
+      == ["Staff sign-in", "Infrastructure", "Hospital network", "7", "1"]
+    expect row_of(tab, "Email")
+      == ["Email", "Communications", "Internet link, Staff sign-in", "0", "0"]
+  })
+}
+
+test "a reader sees what goes with a system, and gets no buttons" {
+  play(() => {
+    _ = with_example()
+    tab = invited("rae").0.open_tab("/systems")
+    expect not tab.is_visible("New system")
+    tab.visit("/systems/phones")
+    expect listed(tab, "It relies on") == ["Hospital network"]
+      and listed(tab, "It takes down") == ["Pagers"]
+    expect listed(tab, "Tasks that use it directly")
+      == ["Report an urgent result", "Order from an outside supplier", "Order ward supplies"]
+    expect listed(tab, "Tasks that it would stop").is_empty()
+    expect not tab.is_visible("Edit") and not tab.is_visible("Remove")
+    tab.visit("/systems/network")
+    expect listed(tab, "Tasks that it would stop")
+      == ["Print specimen labels", "Order from an outside supplier"]
+  })
+}
+
+test "a technician adds a system, changes what it relies on, and removes it" {
+  play(() => {
+    _ = with_example()
+    tab = invited("tom", :technician).0.open_tab("/systems")
+    tab.click("New system")
+    tab.type("Name", "Pagers")
+    tab.type(css("dialog select"), "operations")
+    pick(tab, css("dialog [aria-label='Relies on']"), "Desk phones")
+    tab.click("Add system")
+    expect tab.is_visible("There's already a system with that name.")
+    tab.type("Name", "Fax")
+    tab.click("Add system")
+    expect row_of(tab, "Fax") == ["Fax", "Operations", "Desk phones", "0", "0"]
+
+    tab.click(css("td a", text: "Fax"))
+    tab.click("Edit")
+    tab.click("Remove: Desk phones")
+    pick(tab, "Relies on", "Printers")
+    tab.click("Save")
+    expect listed(tab, "It relies on") == ["Printers"]
+    wait(1s)
+    tab.click("Remove")
+    tab.click("Remove system")
+    expect tab.address() == "/systems" and row_of(tab, "Fax").is_empty()
+  })
+}
+
+test "removing a system that's in use is refused, with the reason" {
+  play(() => {
+    tab = with_example().open_tab("/systems/phones")
+    tab.click("Remove")
+    tab.click("Remove system")
+    expect tab.has_text(css("body"), "Pagers relies on Desk phones, so it can't be removed.")
+  })
+}
