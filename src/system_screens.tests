@@ -23,6 +23,7 @@ fn row_of(tab: BrowserTab, name: Str) -> List<Text> {
 test "the list says what each system relies on, and what would go with it" {
   play(() => {
     tab = with_example().open_tab("/systems")
+    tab.click("List")
     expect row_of(tab, "Essential power") == ["Essential power", "Infrastructure", "", "17", "4"]
     expect row_of(tab, "Staff sign-in")
       == ["Staff sign-in", "Infrastructure", "Hospital network", "7", "1"]
@@ -52,7 +53,7 @@ test "a reader sees what goes with a system, and gets no buttons" {
 test "a technician adds a system, changes what it relies on, and removes it" {
   play(() => {
     _ = with_example()
-    tab = invited("tom", :technician).0.open_tab("/systems")
+    tab = invited("tom", :technician).0.open_tab("/systems?show=list")
     tab.click("New system")
     tab.type("Name", "Pagers")
     tab.type(css("dialog select"), "operations")
@@ -72,7 +73,9 @@ test "a technician adds a system, changes what it relies on, and removes it" {
     wait(1s)
     tab.click("Remove")
     tab.click("Remove system")
-    expect tab.address() == "/systems" and row_of(tab, "Fax").is_empty()
+    expect tab.address() == "/systems"
+    tab.click("List")
+    expect row_of(tab, "Fax").is_empty()
   })
 }
 
@@ -82,5 +85,22 @@ test "removing a system that's in use is refused, with the reason" {
     tab.click("Remove")
     tab.click("Remove system")
     expect tab.has_text(css("body"), "Pagers relies on Desk phones, so it can't be removed.")
+  })
+}
+
+test "the map draws every link, and marks what goes down with the system that's pointed at" {
+  play(() => {
+    tab = with_example().open_tab("/systems")
+    expect (tab.count(css(".box")), tab.count(css("g.link")), tab.count(css(".down")))
+      == (20, 20, 0)
+    expect tab.bounding_box("Essential power").x < tab.bounding_box("Hospital network").x
+    tab.hover("Internet link")
+    expect tab.texts(css(".box.down")).sorted() == ["Email", "Internet link", "Stores website"]
+    expect tab.texts(css(".box.failed")) == ["Internet link"] and tab.count(css(".link.down")) == 2
+
+    tab.click("Desk phones")
+    expect tab.texts(css(".box"))
+      == ["Essential power", "Hospital network", "Desk phones", "Pagers"]
+    expect tab.texts(css(".box.down")) == ["Desk phones", "Pagers"]
   })
 }

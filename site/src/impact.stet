@@ -12,3 +12,8 @@ pub fn impact_of(systems: [System], findings: [Finding], id: Text) -> Impact {
     stops: findings.filter(it => it.weak_points.has(id)).map(it => it.task),
   }
 }
+
+// Whether the failure of either system would take down the other.
+pub fn are_linked(systems: [System], one: Text, other: Text) -> Bool {
+  Outage(systems, [one]).has(other) or Outage(systems, [other]).has(one)
+}

@@ -1,3 +1,6 @@
+.stats { margin-bottom: .75rem }
+@media (min-width: 60.01rem) { .stats { display: grid; grid-template-columns: 1fr 1fr 20rem; gap: 2rem } }
+
 article { display: grid; grid-template-columns: minmax(0, 2fr) minmax(0, 3fr); align-items: start; gap: .6rem 1.5rem; padding: 1.1rem 1.25rem; overflow-wrap: anywhere }
 article + article { border-top: 1px solid var(--border) }
 article > * { display: grid; gap: .3rem }

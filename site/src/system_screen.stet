@@ -8,10 +8,11 @@ import ../../share/review { review }
 import ../../src/account
 import ../../src/binder
 import ../../src/systems
-import ./impact { impact_of }
+import ./impact { are_linked, impact_of }
 import ./layout { Missing, Shell }
 import ./lookup
 import ./system_dialogs { EditSystemDialog }
+import ./system_map { SystemMap }
 
 view SystemScreen(id: Text) at "/systems/{id}" in Shell {
   live contents = await Server.binder.contents()
@@ -27,6 +28,7 @@ view SystemScreen(id: Text) at "/systems/{id}" in Shell {
 view SystemPage(contents: Binder, system: System, may_edit: Bool) {
   live impact = impact_of(contents.systems, review(contents.systems, contents.tasks), system.id)
   live relies_on = contents.systems.filter(other => system.details.relies_on.has(other.id))
+  live related = contents.systems.filter(other => are_linked(contents.systems, system.id, other.id))
   live users = contents.tasks.filter(it => it.details.systems_needed().has(system.id))
 
   <title>{system.details.name}</title>
@@ -43,6 +45,7 @@ view SystemPage(contents: Binder, system: System, may_edit: Bool) {
         <TechnicianButtons all_systems={contents.systems} system={system}/>
       }
     </header>
+    if @related.size > 1 { <SystemMap systems={@related} subject={system.id}/> }
     <div class="columns">
       <SystemList title="It relies on" listed={@relies_on} empty="No other system."/>
       <SystemList title="It takes down" listed={@impact.takes_down} empty="No other system."/>

@@ -2,6 +2,7 @@
 import fields
 import icons { Icon }
 import extra/data_table { DataTable }
+import widgets/tabs
 import ../../share/model { Binder, System }
 import ../../share/review { Finding, review }
 import ../../src/account
@@ -10,8 +11,14 @@ import ./impact { impact_of }
 import ./layout { Shell }
 import ./lookup
 import ./system_dialogs { NewSystemDialog }
+import ./system_map { SystemMap }
 
-view SystemsScreen() at "/systems" in Shell {
+table Presentation | label: Str {
+  map              | "Map"
+  list             | "List"
+}
+
+view SystemsScreen(edit show: Presentation = :map) at "/systems" in Shell {
   live contents = await Server.binder.contents()
   live me = await Server.account.me()
   var is_adding = false
@@ -32,7 +39,21 @@ view SystemsScreen() at "/systems" in Shell {
     if @contents.systems.is_empty() {
       <p class="empty">"No systems have been recorded yet."</p>
     } else {
-      <SystemTable contents={@contents}/>
+      <tabs.Tabs
+        id="systems"
+        aria-label="Show as"
+        items={Presentation.all}
+        selected={@show}
+        on.select={@show = value}
+      >
+        view label(it) { {it.label} }
+      </tabs.Tabs>
+      <tabs.Panel id="systems">
+        match @show {
+          :map => <SystemMap systems={@contents.systems}/>
+          :list => <SystemTable contents={@contents}/>
+        }
+      </tabs.Panel>
     }
     if @is_adding {
       <NewSystemDialog others={@contents.systems} on.close={@is_adding = false}/>
