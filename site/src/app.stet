@@ -4,6 +4,7 @@ import site
 import ./layout { Layout }
 import ./account_screen
 import ./binder_screen
+import ./departments_screen
 import ./people_screen
 import ./reset_screens
 import ./review_screen

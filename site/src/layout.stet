@@ -36,6 +36,7 @@ pub view Shell(children: view()) in Layout {
         <NavLink section="review" icon={icons.shield_alert} label="Review"/>
         <NavLink section="systems" icon={icons.network} label="Systems"/>
         if @me.is_admin {
+          <NavLink section="departments" icon={icons.building_2} label="Departments"/>
           <NavLink section="people" icon={icons.users} label="People"/>
         }
       </nav>

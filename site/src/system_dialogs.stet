@@ -5,7 +5,7 @@ import widgets/toasts
 import ../../share/model { Kind, System, SystemDetails }
 import ../../src/systems
 import ./layout { Field }
-import ./system_picker { SystemPicker }
+import ./pickers { SystemPicker }
 
 pub view NewSystemDialog(others: [System], on.close) {
   var draft = Draft<SystemDetails>.blank()

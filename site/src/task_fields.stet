@@ -6,7 +6,7 @@ import extra/sortable { Sortable }
 import ../../share/model { System, TaskDetails, Workaround, WorkaroundId, max_workarounds }
 import ../../share/review
 import ./layout { Field }
-import ./system_picker { SystemPicker }
+import ./pickers { SystemPicker }
 import ./weak_points { WeakPoints }
 
 pub fn add_workaround(edit draft: Draft<TaskDetails>, id: Str) {
