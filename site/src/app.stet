@@ -5,6 +5,7 @@ import ./layout { Layout }
 import ./account_screen
 import ./binder_screen
 import ./departments_screen
+import ./paper_screen
 import ./people_screen
 import ./reset_screens
 import ./review_screen

@@ -1,6 +1,7 @@
 .reader { display: grid; grid-template-columns: 17rem minmax(0, 1fr); align-items: start; gap: 1.5rem; width: 100%; max-width: 75rem; margin-inline: auto; padding: 0 2rem 0 1.5rem }
 .reader > .stack { --gap: 1.1rem; padding-block: 1.5rem 4rem }
 aside { position: sticky; top: var(--look-bars); max-height: calc(100dvh - var(--look-bars)); padding-block: 1.75rem; overflow-y: auto; scrollbar-width: thin }
+h1 { margin: 0 }
 .done { position: sticky; bottom: 0; width: 100%; margin-top: 1rem; box-shadow: 0 1.5rem 0 1.5rem var(--card), 0 0 0 .6rem var(--card) }
 
 .situation { display: flex; flex-wrap: wrap; align-items: center; gap: .4rem .75rem; min-height: 3.4rem; padding: .6rem 1rem; border-radius: var(--radius); background: var(--muted) }

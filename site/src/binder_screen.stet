@@ -38,7 +38,12 @@ view Reader(contents: Binder, edit department: Text) {
       <TickList systems={contents.systems} ticked={@ticked} outage={@outage}/>
     </aside>
     <div class="stack">
-      <h1>"What to do now"</h1>
+      <header class="row">
+        <h1>"What to do now"</h1>
+        <a class="button ghost end" href="/paper?department={@department}">
+          <Icon name={icons.printer}/>"Paper copy"
+        </a>
+      </header>
       <button class="primary narrow-only" on.click={@is_ticking = true}>
         <Icon name={icons.list_checks}/>
         "Tick what's down"
