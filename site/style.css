@@ -25,11 +25,14 @@
 .with-margin > aside .status { white-space: normal }
 @media (max-width: 60rem) { .with-margin { grid-template-columns: minmax(0, 1fr) } }
 h1 { overflow-wrap: anywhere }
+@media print { .shell > header { display: none } }
 
 .picker { display: grid; gap: .35rem }
 .workaround-cards > li { align-items: start }
 
 .sign-in { width: 100%; max-width: 24rem; margin-inline: auto }
+main > .sign-in { margin-top: 8dvh }
+.sign-in .logo { width: 2.75rem; height: 2.75rem; margin-bottom: .6rem; padding: .55rem; border-radius: .7rem; background: var(--primary); color: var(--primary-foreground) }
 .signed-out { visibility: hidden }
 .sign-in-again { width: 26rem; border: 0; background: none; box-shadow: none }
 .sign-in-again[open] { display: grid; gap: 1rem }
