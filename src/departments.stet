@@ -63,7 +63,7 @@ fn check_details(db: State, id: Str, details: DepartmentDetails) {
   }
 }
 
-// For someone whose account is being removed.
+// For someone whose account is being disabled or removed.
 pub fn remove_editor(edit db: State, user_id: Str) {
   for id in db.departments.all().keys() {
     _ = db.departments.update(id, department => {

@@ -5,6 +5,7 @@ import ./account { signed_in }
 import ./binder
 import ./main { play }
 import ./people { invited }
+import ./routine_tasks { task_details }
 
 with scenarios
 
@@ -81,5 +82,15 @@ test "withdrawing an invitation takes that person off every department" {
     _ = add_department("Pharmacy", [zed.id, eve_id])
     admin.send(Server.people.withdraw(zed.id))
     expect department_named("Pharmacy").details.editors == [eve_id]
+  })
+}
+
+test "someone who has left is no longer named as an editor, and their department's tasks stay" {
+  play(() => {
+    (admin, (eve, wards)) = (signed_in("admin"), editor_of("Wards", "eve"))
+    _ = eve.send(Server.routine_tasks.add(wards, task_details("Order linen")))
+    admin.send(Server.people.set_disabled(department_named("Wards").details.editors[0], true))
+    contents = admin.send(Server.binder.contents())
+    expect contents.departments[0].editor_names.is_empty() and contents.tasks.size == 1
   })
 }

@@ -48,3 +48,11 @@ test "an editor is neither offered the admins' screens nor let into them" {
     expect tab.is_visible("Go to the binder") and not tab.screen().contains("@example.com")
   })
 }
+
+test "the list of people says which departments each edits" {
+  play(() => {
+    (admin, _) = (with_example(), editor_of("Wards", "eve"))
+    expect admin.open_tab("/people").texts(css("tbody td:nth-child(4)"))
+      == ["Imaging, Laboratory, Pharmacy, Portering, Supplies", "Wards"]
+  })
+}

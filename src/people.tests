@@ -28,7 +28,7 @@ test "an admin invites a technician, demotes them, and disables them" with scena
     office.type("Their role", "technician")
     office.click("Invite")
     expect office.texts(css("tbody tr:last-child td"))
-      == ["ann", "ann@example.com", "Technical staff", "Invited", ""]
+      == ["ann", "ann@example.com", "Technical staff", "", "Invited", ""]
     anonymous().send(Server.reset.set_password(mailed_code("ann", since), "a-password"))
 
     ann = signed_in("ann")

@@ -48,7 +48,7 @@ view DepartmentsScreen() at "/departments" in Shell {
 
 view DepartmentRow(department: ManagedDepartment, everyone: [Person], task_count: Int) {
   live name = department.details.name
-  live editors = everyone.filter(it => department.details.editors.has(it.id) and not it.is_disabled)
+  live editors = everyone.filter(it => department.details.editors.has(it.id))
   live decision = calls.deciding_on(department)
   var is_editing = false
 
@@ -136,10 +136,9 @@ view EditDepartmentDialog(department: ManagedDepartment, everyone: [Person], on.
 
 view DepartmentFields(everyone: [Person], edit draft: Draft<DepartmentDetails>) {
   // Two people may share a name, so each comes with their address.
-  live options = everyone.map(person => Option {
-    value: person.id,
-    label: "{person.name} ({if person.is_disabled { "disabled" } else { person.email }})",
-  })
+  live options = everyone
+    .filter(it => not it.is_disabled)
+    .map(person => Option { value: person.id, label: "{person.name} ({person.email})" })
 
   <Field label="Name" value={edit @draft.name} required autofocus/>
   <Picker

@@ -5,6 +5,7 @@ import extra/data_table { DataTable }
 import widgets/dialog
 import widgets/menus
 import widgets/toasts
+import ../../src/departments { ManagedDepartment }
 import ../../src/people { Person }
 import ../../src/roles { Role }
 import ./layout { Field, Shell }
@@ -15,11 +16,11 @@ table role_label(role: Role) -> Str {
   :admin      => "Admin"
 }
 
-data PersonRow { person: Person, role: Text, status: Text }
+data PersonRow { person: Person, role: Text, edits: Text, status: Text }
 
 PersonRow is fields.Fields
 
-fn PersonRow.new(person: Person) -> PersonRow {
+fn PersonRow.new(person: Person, all: [ManagedDepartment]) -> PersonRow {
   status = if person.is_disabled {
     "Disabled"
   } else if person.is_invited {
@@ -28,16 +29,19 @@ fn PersonRow.new(person: Person) -> PersonRow {
     "Active"
   }
 
-  PersonRow { person, role: role_label(person.role), status }
+  edits = all.filter(it => it.details.editors.has(person.id)).map(it => Text(it.details.name))
+  PersonRow { person, role: role_label(person.role), edits: edits.join(", "), status }
 }
 
 view PeopleScreen() at "/people" in Shell {
   live everyone = await Server.people.list()
-  live rows = @everyone.map(person => PersonRow(person))
+  live all_departments = await Server.departments.list()
+  live rows = @everyone.map(person => PersonRow(person, @all_departments))
   live columns = [
     data_table.column("person.name", "Name"),
     data_table.column("person.email", "Email"),
     data_table.column("role", "Role", filter: true),
+    data_table.column("edits", "Editor of", cell_class: "wrap"),
     data_table.column("status", "Status", filter: true),
     data_table.actions_column("Actions"),
   ]
@@ -49,7 +53,7 @@ view PeopleScreen() at "/people" in Shell {
     <header>
       <hgroup>
         <h1>"People"</h1>
-        <p>"Everyone here can read the binder. Technical staff also keep the list of systems."</p>
+        <p>"Everyone here can read the binder. Editors are chosen under Departments."</p>
       </hgroup>
       <button class="primary" on.click={@is_inviting = true}>
         <Icon name={icons.user_plus}/>
