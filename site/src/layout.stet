@@ -31,13 +31,13 @@ pub view Shell(children: view()) in Layout {
     <header>
       <a class="brand" href="/"><Icon name={icons.book_open_check}/>"Downtime Binder"</a>
       <nav>
-        <NavLink section="" icon={icons.life_buoy} label="Binder"/>
-        <NavLink section="tasks" icon={icons.clipboard_list} label="Tasks"/>
-        <NavLink section="review" icon={icons.shield_alert} label="Review"/>
-        <NavLink section="systems" icon={icons.network} label="Systems"/>
+        <NavLink to="/" icon={icons.life_buoy} label="Binder"/>
+        <NavLink to="/tasks" icon={icons.clipboard_list} label="Tasks"/>
+        <NavLink to="/review" icon={icons.shield_alert} label="Review"/>
+        <NavLink to="/systems" icon={icons.network} label="Systems"/>
         if @me.is_admin {
-          <NavLink section="departments" icon={icons.building_2} label="Departments"/>
-          <NavLink section="people" icon={icons.users} label="People"/>
+          <NavLink to="/departments" icon={icons.building_2} label="Departments"/>
+          <NavLink to="/people" icon={icons.users} label="People"/>
         }
       </nav>
       <div class="row"><AccountMenu name={@me.name}/></div>
@@ -49,10 +49,10 @@ pub view Shell(children: view()) in Layout {
   </div>
 }
 
-view NavLink(section: Str, icon: icons.Drawing, label: Str) {
-  live is_current = (router.segments().first() else "") == section
+view NavLink(to: Href, icon: icons.Drawing, label: Str) {
+  live is_current = "/{router.segments().first() else ""}" == "{to}"
 
-  <a href="/{section}" aria-current={if @is_current { "page" }}>
+  <a href={to} aria-current={if @is_current { "page" }}>
     <Icon name={icon}/>{label}
   </a>
 }
