@@ -9,6 +9,11 @@
   --down-wash: light-dark(#fdf0ee, #33191a);
 }
 
+/* An admin's six links only fit a tablet's bar without their icons. */
+.account-name { max-width: 11rem; overflow: hidden; text-overflow: ellipsis }
+@media (max-width: 70rem) { .account-name { display: none } }
+@media (48rem < width <= 64rem) { .shell > header > nav svg { display: none } }
+
 /* These are all laid out with gaps. */
 .divider > h2, .sheet :is(h3, h4, p) { margin: 0 }
 

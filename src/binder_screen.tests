@@ -7,7 +7,7 @@ import ./account { sign_in_by_form, signed_in }
 import ./example { with_example }
 import ./main { play }
 import ./people { invited }
-import ./systems { system_named }
+import ./systems { add_system, system_named }
 
 with scenarios, test_tabs
 
@@ -155,5 +155,18 @@ test "a link that's recorded during an outage takes a workaround off a reader's 
     over_wifi = SystemDetails { ..radios.details, relies_on: ["wifi"] }
     _ = admin.send(Server.systems.update(radios.id, Edit.of(radios.details, over_wifi)))
     expect becomes_true(2s, () => offered(tab, "Reach a porter") == "Send a runner to the lodge")
+  })
+}
+
+test "a long list of systems can be searched, and ticks that it hides still count" {
+  play(() => {
+    admin = with_example()
+    _ = add_system(admin, "Fax")
+    tab = admin.open_tab("/")
+    tab.click("Wi-Fi")
+    tab.type("Find a system", "pager")
+    expect tab.texts(css(".tick")) == ["Pagers"]
+    tab.click("Pagers")
+    expect offered(tab, "Reach a porter") == "Radio the porters' lodge"
   })
 }

@@ -1,19 +1,29 @@
 // The list in which a reader ticks what is down.
+import text_search
 import ../../share/model { Kind, System }
 import ../../share/outage { Outage }
 import ./lookup
 import ./ticks
 
+const most_at_a_glance = 20
+
 pub view TickList(systems: [System], ticked: [Text], outage: Outage) {
+  var search = ""
+  live found = systems.filter(system => text_search.contains(system.details.name, @search.trim()))
+
   <div class="tick-list">
     <header>
       <h2>"What's down?"</h2>
       <p>"Only you see your ticks."</p>
     </header>
-    for kind in Kind.all if systems.any(system => system.details.kind == kind) key kind {
+    if systems.size > most_at_a_glance or not @search.is_empty() {
+      <input type="search" aria-label="Find a system" placeholder="Find a system" data-never-store="" value={edit @search}/>
+    }
+    if @found.is_empty() { <p class="muted">"No system to tick."</p> }
+    for kind in Kind.all if @found.any(system => system.details.kind == kind) key kind {
       <fieldset>
         <legend>{kind.label}</legend>
-        for system in systems if system.details.kind == kind {
+        for system in @found if system.details.kind == kind {
           <Tick
             system={system}
             is_ticked={ticked.has(system.id)}
