@@ -39,7 +39,13 @@ fn has_distinct_ids(workarounds: [Workaround]) -> Bool {
 // What an editor writes about a task.
 pub data TaskDetails { title: Title, workarounds: Workarounds }
 
-pub fn TaskDetails.systems_needed(self) -> List<Text> { @workarounds.flat_map(it => it.needs) }
+pub fn TaskDetails.systems_needed(self) -> List<Text> {
+  claim every it in @workarounds {
+    every need in it.needs { result.has(need) }
+  }
+
+  @workarounds.flat_map(it => it.needs)
+}
 
 // Who last saved a task or said that it was still right, and when.
 pub data Check { name: Text, at: Moment }

@@ -170,3 +170,18 @@ test "a long list of systems can be searched, and ticks that it hides still coun
     expect offered(tab, "Reach a porter") == "Radio the porters' lodge"
   })
 }
+
+test "a reader's tabs share their ticks, and going back doesn't bring old ones with it" {
+  play(() => {
+    _ = (with_example(), invited("rae"))
+    first = open_tab("/")
+    sign_in_by_form(first, "rae", "a-password")
+    for system in ["Wi-Fi", "Pagers", "Pagers"] { first.click(system) }
+    first.click("Reach a porter")
+    second = open_tab("/")
+    for system in ["Wi-Fi", "Pagers"] { second.click(system) }
+    first.back()
+    if each(false, true) { first.reload() }
+    for tab in [first, second] { expect tab.texts(css(".ticked span")) == ["Pagers"] }
+  })
+}

@@ -159,7 +159,14 @@ pub State is saved_state.Stored {
   }
 }
 
-pub fn State.has_systems(self, ids: [Text]) -> Bool { ids.all(id => @systems.has(id)) }
+// The rules and the mutations both call the functions below, so only their claims would notice a
+// mistake in one.
+
+pub fn State.has_systems(self, ids: [Text]) -> Bool {
+  claim result == (every id in ids { @systems.row(id) is not none })
+
+  ids.all(id => @systems.has(id))
+}
 
 pub fn State.system_relying_on(self, id: Str) -> SavedSystem? {
   claim (result is none) == (every other: Text {
@@ -180,11 +187,12 @@ pub fn State.task_needing(self, id: Str) -> SavedTask? {
 }
 
 pub fn State.has_tasks_in(self, department_id: Str) -> Bool {
+  claim result or (every id: Text { @tasks.row(id)?.department_id != department_id })
+
   @tasks.count_by(it => it.department, department_id) > 0
 }
 
 pub fn State.is_editor(self, user_id: Str, department_id: Str) -> Bool {
-  // The rules and the mutations both call this, so only this claim would notice a mistake in it.
   claim result
     == (@departments.row(department_id) is some(row) and row.details.editors.has(user_id))
 

@@ -17,7 +17,13 @@ pub view TickList(systems: [System], ticked: [Text], outage: Outage) {
       <p>"Only you see your ticks."</p>
     </header>
     if systems.size > most_at_a_glance or not @search.is_empty() {
-      <input type="search" aria-label="Find a system" placeholder="Find a system" data-never-store="" value={edit @search}/>
+      <input
+        type="search"
+        aria-label="Find a system"
+        placeholder="Find a system"
+        data-never-store=""
+        value={edit @search}
+      />
     }
     if @found.is_empty() { <p class="muted">"No system to tick."</p> }
     for kind in Kind.all if @found.any(system => system.details.kind == kind) key kind {
