@@ -45,13 +45,15 @@ test "a chain leads to the nearest ticked system" {
   expect Outage(hospital(), ["power"]).chain("radio").is_empty()
 }
 
-type Small = Int where 0 <= it <= 6
+pub type Small = Int where 0 <= it <= 7
+
+// Eight systems, named by number. In each link, the first relies on the second.
+pub fn linked_systems(links: [(Small, Small)]) -> List<System> {
+  List.filled_by(8, n => system("{n}", links.filter(link => link.0 == n).map(link => "{link.1}")))
+}
 
 test "every link of a chain is a recorded one" (links: List<(Small, Small)>, ticks: List<Small>) {
-  systems = List.filled_by(7, n => {
-    system("{n}", links.filter(link => link.0 == n).map(link => "{link.1}"))
-  })
-
+  systems = linked_systems(links)
   ticked: List<Text> = ticks.map(n => "{n}")
   for id in down(systems, ticked) {
     chain = Outage(systems, ticked).chain(id)

@@ -1,5 +1,5 @@
 import ./advice { advise, task }
-import ./outage { system }
+import ./outage { Small, linked_systems, system }
 
 fn weak_points_of(needs: [List<Text>]) -> List<Text> {
   systems = [
@@ -26,17 +26,12 @@ test "one independent workaround is enough, wherever it comes" {
   expect weak_points_of([["email"], []]).is_empty()
 }
 
-type Small = Int where 0 <= it <= 5
-
 test "the review names a system just when ticking it would leave a reader with nothing" (
   links: List<(Small, Small)>,
   first: List<Small>,
   second: List<Small>,
 ) {
-  systems = List.filled_by(6, n => {
-    system("{n}", links.filter(link => link.0 == n).map(link => "{link.1}"))
-  })
-
+  systems = linked_systems(links)
   tasks = [task("order", [first.map(n => "{n}"), second.map(n => "{n}")])]
   fatal = systems.map(it => it.id).filter(id => advise(systems, [id], tasks)[0].offered is none)
   expect review(systems, tasks)[0].weak_points == fatal

@@ -14,7 +14,7 @@ pub fn open_task(someone: TestClient, title: Str) -> BrowserTab {
   someone.open_tab("/tasks/{task_named(someone, title).id}")
 }
 
-pub fn column(tab: BrowserTab, number: Int) -> List<Text> {
+fn column(tab: BrowserTab, number: Int) -> List<Text> {
   tab.texts(css("tbody td:nth-child({number})"))
 }
 

@@ -1,4 +1,4 @@
-import ../../share/outage { system }
+import ../../share/outage { Small, linked_systems, system }
 
 fn placed(systems: [System]) -> List<Text> {
   lay_out(systems).map(place => "{place.system.id} {place.column},{place.row}")
@@ -17,13 +17,8 @@ test "each system is to the right of all that it relies on" {
   expect placed([]).is_empty()
 }
 
-type Small = Int where 0 <= it <= 7
-
 test "every system gets one place of its own, even in a circle" (links: List<(Small, Small)>) {
-  systems = List.filled_by(8, n => {
-    system("{n}", links.filter(link => link.0 == n).map(link => "{link.1}"))
-  })
-
+  systems = linked_systems(links)
   places = lay_out(systems)
   expect places.map(place => place.system.id).sorted() == systems.map(it => it.id)
   expect Set.of(places.map(place => (place.column, place.row))).size == 8
