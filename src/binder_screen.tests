@@ -68,6 +68,10 @@ test "a skipped workaround says why, and its steps aren't shown" {
       "Give your ward and the job, but no names.",
     ]
     expect tab.texts(css("{porter} .needs")) == ["Needs Two-way radios"]
+    expect tab.attribute("Pagers", "aria-description") == "Down with Hospital network"
+
+    // This one also needs the records, which are down by a longer chain.
+    expect tab.is_visible("Reprint from the records needs Printers → Hospital network")
   })
 }
 
@@ -96,7 +100,7 @@ test "a reader narrows the list by words, by department and by standing" {
     tab.type("Department", "Laboratory")
     expect counts(tab) == ["1", "1", "1"]
     tab.click("No workaround left 1")
-    expect tab.texts(css("h3")) == ["Print specimen labels"]
+    expect tab.texts(css("h3")) == ["Print specimen labels"] and counts(tab) == ["1", "1", "1"]
     tab.click("Clear ticks")
     expect tab.is_visible("No task matches.")
     tab.visit("/?department=gone")

@@ -69,13 +69,12 @@ test "reordering and removing workarounds changes which is offered first" {
   play(() => {
     tab = open_editor("Reach a porter")
     tab.click("Remove choice 1")
-    tab.press_in(css("li:nth-child(2) .sortable-handle"), "space")
-    tab.press("up")
-    tab.press("space")
+    tab.press_in(css("li:nth-child(3) .sortable-handle"), "space")
+    for key in ["up", "up", "space"] { tab.press(key) }
     tab.click("Save")
     expect tab.texts(css("h3"))
-      == ["Radio the porters' lodge", "Page the head porter", "Send a runner to the lodge"]
-    expect tab.texts(css(".needs")) == ["Needs Two-way radios", "Needs Pagers", "Needs no system"]
+      == ["Send a runner to the lodge", "Page the head porter", "Radio the porters' lodge"]
+    expect tab.texts(css(".needs")) == ["Needs no system", "Needs Pagers", "Needs Two-way radios"]
   })
 }
 

@@ -1,7 +1,7 @@
 // The list of tasks, and each task's own screen.
 import calls { Edit }
 import test_tabs { BrowserTab, css }
-import server/scenarios { TestClient, becomes_true, wait }
+import server/scenarios { TestClient, becomes_true, kill, start, wait }
 import ./account { signed_in }
 import ./departments { editor_of }
 import ./example { with_example }
@@ -99,5 +99,24 @@ test "an editor removes a task, and someone who has it open is told" {
     tab.click("Remove task")
     expect tab.address() == "/tasks" and column(tab, 1).size == 9
     expect becomes_true(2s, () => other.is_visible("That task isn't in the binder."))
+  })
+}
+
+test "a task that nobody has checked for a year says so, on the screen and on paper" {
+  play(() => {
+    (eve, wards) = editor_of("Wards", "eve")
+    _ = eve.send(Server.routine_tasks.add(wards, task_details("Order linen")))
+    kill()
+    wait(24h * 367)
+    start([])
+    tab = signed_in("eve").open_tab("/tasks")
+    expect column(tab, 6) == ["Due for a check"]
+    tab.visit("/paper")
+    expect tab.is_visible("Checked Mar 1, 2027")
+      and tab.screen().contains("Paper copy of Mar 2, 2028.")
+    tab.click("Tasks")
+    tab.click("Order linen")
+    tab.click("Still correct")
+    expect tab.texts(css(".upkeep p"))[..2] == ["Up to date", "Checked by eve on Mar 2, 2028."]
   })
 }
