@@ -4,8 +4,10 @@ import drafts
 import icons { Icon }
 import router
 import widgets/dialog
+import widgets/floating
 import widgets/menus
 import widgets/toasts
+import widgets/tooltips
 import ../../src/account
 import ./sign_in { SignInAgain }
 
@@ -45,6 +47,8 @@ pub view Shell(children: view()) in Layout {
     children()
     <drafts.UnsavedDrafts/>
     <toasts.ToastList/>
+    // Below, a tip would cover the next system to tick.
+    <tooltips.Tooltips placement={floating.Placement { side: :right, align: :center }}/>
     <dialog.ConfirmDialog/>
   </div>
 }

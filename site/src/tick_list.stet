@@ -52,7 +52,7 @@ view Tick(system: System, is_ticked: Bool, cause: Text?) {
     class="tick"
     class.ticked={is_ticked}
     class.knocked-out={cause is not none}
-    title={system.details.note}
+    data-tip={if not system.details.note.is_blank() { system.details.note }}
   >
     <input
       type="checkbox"
@@ -63,6 +63,6 @@ view Tick(system: System, is_ticked: Bool, cause: Text?) {
     />
     <span>{system.details.name}</span>
     if is_ticked { <small>"Down"</small> }
-    if cause is some(name) { <small title="Down with {name}">"Also down"</small> }
+    if cause is some(name) { <small data-tip="Down with {name}">"Also down"</small> }
   </label>
 }

@@ -42,6 +42,6 @@ pub view RuledOut(systems: [System], outage: Outage, workaround: Workaround) {
 
 pub view ExampleBadge(task: Task) {
   if task.checked is none {
-    <span class="badge" title="This is made up, and no editor has confirmed it.">"Example"</span>
+    <span class="badge" data-tip="This is made up, and no editor has confirmed it.">"Example"</span>
   }
 }
