@@ -25,3 +25,17 @@
 | Editor, who is anyone that a department lists | Also add, change, confirm and remove that department's tasks |
 | Technical staff | Also add, change and remove systems |
 | Admin | Also do what technical staff do, invite and disable people, give roles, manage departments, and load the example |
+
+## Other rules that a user would notice
+- Ticks belong to one account in one browser. Its tabs share them, and they last until they're cleared or that person signs out. People who share an account and a browser share their ticks.
+- A workaround that the ticks rule out is shown struck through, with the reason and without its steps. The review, the task editor and the paper copy ignore ticks.
+- When no workaround is left, the reader is told to go to the person in charge of their area. An editor can't word that, since it might then need a system that nobody has recorded.
+- A task has from 1 to 20 workarounds, and stays in the department that it was added to.
+- Systems may rely on each other in a circle, and then they fail together. None may rely on itself.
+- No two systems, no two departments and no two tasks of one department have the same name, ignoring case.
+- Saving a task, or pressing Still correct, marks it as checked by that editor. After 365 days it's labeled as due for a check, and is still offered. Still correct is disabled while the editor's ticks hide any of its steps.
+- Earlier versions of a task can't be seen or brought back.
+- A department can only be removed once it has no tasks.
+- Disabling someone, or withdrawing their invitation, takes them off every department. Enabling them doesn't put them back.
+- The example only loads into a binder that has no systems and no departments. It makes that admin an editor of its departments, and each of its tasks is labeled Example until an editor saves or confirms it.
+- An unsaved task is kept on its editor's device until they save it, cancel or sign out.
