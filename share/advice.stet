@@ -35,7 +35,15 @@ fn advice_for(outage: Outage, task: Task) -> Advice {
 }
 
 pub fn is_possible(outage: Outage, workaround: Workaround) -> Bool {
+  claim result == (every need in workaround.needs { not outage.has(need) })
+
   not workaround.needs.any(need => outage.has(need))
+}
+
+// A task's own screen asks this of each workaround, and doesn't go through `advise`.
+pub proof fn possible_unless_ruled_out(systems: [System], ticked: [Text], workaround: Workaround) {
+  claim is_possible(Outage(systems, ticked), workaround)
+    == (not is_ruled_out(systems, ticked, workaround))
 }
 
 // The harm that must never happen, stated without `is_down`. Take any path that starts at a system

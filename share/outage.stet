@@ -24,6 +24,7 @@ pub type Outage { causes: Map<Text, Text?> }
 // The failure spreads one link in each round, so systems may rely on each other in a circle.
 pub fn Outage.new(systems: [System], ticked: [Text]) -> Outage {
   claim every id: Text { result.has(id) == is_down(systems, ticked, id) }
+  claim terminates
 
   var causes = Map<Text, Text?>(), links = 0
   for at, id in ticked {
@@ -33,6 +34,7 @@ pub fn Outage.new(systems: [System], ticked: [Text]) -> Outage {
   }
 
   loop {
+    decreases count_up(systems, causes)
     invariant links >= 0
     invariant every id: Text { causes.has(id) == is_down_within(systems, ticked, id, links) }
 
@@ -59,6 +61,7 @@ fn spread(systems: [System], edit causes: Map<Text, Text?>) -> Bool {
   }
 
   claim if not result { identical(causes, old causes) }
+  claim if result { count_up(systems, causes) < count_up(systems, old causes) }
 
   already_down = copy causes
   for at, system in systems {
@@ -67,12 +70,15 @@ fn spread(systems: [System], edit causes: Map<Text, Text?>) -> Bool {
     }
 
     invariant causes.size > already_down.size or identical(causes, already_down)
+    invariant identical(causes, already_down)
+      or any it in systems { causes.has(it.id) and not already_down.has(it.id) }
 
     if causes.has(system.id) { continue }
     cause = system.details.relies_on.first_where(other => already_down.has(other)) else continue
     causes[system.id] = some(cause)
   }
 
+  proof fewer_are_up(systems, already_down, causes)
   causes.size > already_down.size
 }
 
@@ -98,6 +104,24 @@ spec fn is_hit(systems: [System], down: Map<Text, Text?>, id: Text) -> Bool {
   }
 }
 
+spec fn count_up(systems: [System], down: Map<Text, Text?>) -> Int {
+  systems.count(system => not down.has(system.id))
+}
+
+// Each round takes down another system, so the rounds come to an end.
+proof fn fewer_are_up(systems: [System], before: Map<Text, Text?>, after: Map<Text, Text?>) {
+  require every id: Text {
+    if before.has(id) { after.has(id) }
+  }
+
+  claim count_up(systems, after) <= count_up(systems, before)
+  claim if any it in systems { after.has(it.id) and not before.has(it.id) } {
+    count_up(systems, after) < count_up(systems, before)
+  }
+
+  if systems.size > 0 { fewer_are_up(systems[1..], before, after) }
+}
+
 // Once a round has added nothing, no chain of any length leads to a system that was missed.
 proof fn nothing_escapes(systems: [System], ticked: [Text], down: Map<Text, Text?>, links: Int) {
   require every id in ticked { down.has(id) }
@@ -118,4 +142,25 @@ proof fn longer_chains_reach_more(systems: [System], ticked: [Text], links: Int)
   }
 
   if links > 0 { longer_chains_reach_more(systems, ticked, links - 1) }
+}
+
+// Failures don't combine. Whatever several ticks take down, one of them would by itself.
+pub proof fn one_tick_is_to_blame(systems: [System], ticked: [Text], id: Text) {
+  claim is_down(systems, ticked, id) == (any tick in ticked { is_down(systems, [tick], id) })
+
+  prove every links: Int {
+    is_down_within(systems, ticked, id, links)
+      == (any tick in ticked { is_down_within(systems, [tick], id, links) })
+  } by {
+    chains_end_at_one_tick(systems, ticked, links)
+  }
+}
+
+proof fn chains_end_at_one_tick(systems: [System], ticked: [Text], links: Int) {
+  claim every id: Text {
+    is_down_within(systems, ticked, id, links)
+      == (any tick in ticked { is_down_within(systems, [tick], id, links) })
+  }
+
+  if links > 0 { chains_end_at_one_tick(systems, ticked, links - 1) }
 }

@@ -7,6 +7,11 @@ pub fn system_name(systems: [System], id: Str) -> Text {
 
 // The names come in alphabetical order, and each just once.
 pub fn system_names(systems: [System], ids: [Text]) -> List<Text> {
+  // The paper copy's lists go through here, so a name that was dropped would send a ward astray.
+  claim every name: Text {
+    result.has(name) == (any it in systems { ids.has(it.id) and it.details.name == name })
+  }
+
   systems.filter(system => ids.has(system.id)).map(system => Text(system.details.name))
 }
 
