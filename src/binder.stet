@@ -7,14 +7,21 @@ import ./state { SavedDepartment, SavedTask, State }
 
 // Everyone who is signed in gets the same answer.
 export query contents(_user: User, db: State) -> Binder {
+  // One link that was dropped here would have the page offer a dead workaround.
+  claim succeeds and are_the_saved_systems(db, result.systems)
+  claim succeeds and are_the_saved_tasks(db, result.tasks)
+
+  // The screens list tasks under their departments, so a missing one would hide its tasks.
+  claim succeeds and are_the_saved_departments(db, result.departments)
+
+  // A proof knows that `to_list` has every row of an index, but not that a walk's `map` does.
+  systems = db.systems.all_by(it => it.name).to_list()
+  departments = db.departments.all_by(it => it.name).to_list()
+  tasks = db.tasks.all_by(it => it.title).to_list()
   Binder {
-    systems: db.systems
-      .all_by(it => it.name)
-      .map(row => { System { id: row.key(), details: row.value().details } }),
-    departments: db.departments
-      .all_by(it => it.name)
-      .map(row => { shown_department(db, row.key(), row.value()) }),
-    tasks: db.tasks.all_by(it => it.title).map(row => shown_task(db, row.key(), row.value())),
+    systems: systems.map(((id, saved)) => System { id, details: saved.details }),
+    departments: departments.map(((id, saved)) => shown_department(db, id, saved)),
+    tasks: tasks.map(((id, saved)) => shown_task(db, id, saved)),
   }
 }
 
@@ -26,4 +33,34 @@ fn shown_department(db: State, id: Text, saved: SavedDepartment) -> Department {
 fn shown_task(db: State, id: Text, saved: SavedTask) -> Task {
   checked = saved.checked.map(it => Check { name: account.name_of(db, it.user_id), at: it.at })
   Task { id, department_id: saved.department_id, details: saved.details, checked }
+}
+
+// ## For the proof
+// Each of these says that whatever is listed is just as it was saved, and that nothing is left out.
+
+spec fn are_the_saved_systems(db: State, systems: [System]) -> Bool {
+  (every system in systems { db.systems.row(system.id)?.details == system.details })
+    and every id: Text {
+      db.systems.row(id) is none or any it in systems { it.id == id }
+    }
+}
+
+// A task's details include its workarounds, in order, and what each needs.
+spec fn are_the_saved_tasks(db: State, tasks: [Task]) -> Bool {
+  (every task in tasks {
+    db.tasks.row(task.id) is some(saved)
+      and task.details == saved.details
+      and task.department_id == saved.department_id
+      and task.checked?.at == saved.checked?.at
+  })
+    and every id: Text {
+      db.tasks.row(id) is none or any it in tasks { it.id == id }
+    }
+}
+
+spec fn are_the_saved_departments(db: State, departments: [Department]) -> Bool {
+  (every it in departments { db.departments.row(it.id)?.details.name == it.name })
+    and every id: Text {
+      db.departments.row(id) is none or any it in departments { it.id == id }
+    }
 }
