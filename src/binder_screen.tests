@@ -1,5 +1,5 @@
 // The reader's screen, with the example hospital. The answers here were worked out by hand.
-import calls { Edit }
+import calls { Edit, Seen }
 import test_tabs { BrowserTab, css, open_tab }
 import server/scenarios { becomes_true, wait }
 import ../share/model { SystemDetails }
@@ -187,5 +187,20 @@ test "a reader's tabs share their ticks, and going back doesn't bring old ones w
     first.back()
     if each(false, true) { first.reload() }
     for tab in [first, second] { expect tab.texts(css(".ticked span")) == ["Pagers"] }
+  })
+}
+
+test "a tick on a system that's then removed is dropped, and doesn't date the next outage" {
+  play(() => {
+    admin = with_example()
+    _ = add_system(admin, "Fax")
+    tab = admin.open_tab("/")
+    tab.click("Fax")
+    admin.send(Server.systems.remove(Seen.of(system_named(admin, "Fax"))))
+    wait(5h)
+    expect tab.is_visible("Nothing is ticked.")
+    tab.click("Pagers")
+    wait(2h)
+    expect tab.is_visible("Down: Pagers.") and tab.is_visible("First ticked 2 hours ago")
   })
 }

@@ -34,6 +34,7 @@ pub view TickList(systems: [System], ticked: [Text], outage: Outage) {
             system={system}
             is_ticked={ticked.has(system.id)}
             cause={cause_of(systems, outage, system.id)}
+            on.change={ticks.set(systems, system.id, value)}
           />
         }
       </fieldset>
@@ -47,7 +48,7 @@ fn cause_of(systems: [System], outage: Outage, id: Str) -> Text? {
   if root == id { none } else { lookup.system_name(systems, root) }
 }
 
-view Tick(system: System, is_ticked: Bool, cause: Text?) {
+view Tick(system: System, is_ticked: Bool, cause: Text?, on.change: Bool) {
   <label
     class="tick"
     class.ticked={is_ticked}
@@ -59,7 +60,7 @@ view Tick(system: System, is_ticked: Bool, cause: Text?) {
       aria-label={system.details.name}
       aria-description={cause.map(name => "Down with {name}")}
       checked={is_ticked}
-      on.change={ticks.set(system.id, checked)}
+      on.change={on.change(checked)}
     />
     <span>{system.details.name}</span>
     if is_ticked { <small>"Down"</small> }
