@@ -1,20 +1,15 @@
 // One task, with all of its workarounds. The reader's ticks apply here too.
-import calls
-import icons { Icon }
 import locale
-import router
-import widgets/dialog
-import widgets/toasts
 import ../../share/advice { is_possible }
 import ../../share/model { Binder, System, Task, Workaround }
 import ../../share/outage { Outage }
 import ../../share/review { review }
 import ../../src/account
 import ../../src/binder
-import ../../src/routine_tasks { SeenTask }
 import ./freshness { freshness_of }
 import ./layout { Missing, Shell }
 import ./lookup
+import ./task_buttons { EditorButtons }
 import ./ticks
 import ./weak_points { WeakPoints }
 import ./workaround_parts { Needs, RuledOut, Steps }
@@ -79,44 +74,6 @@ view WorkaroundItem(systems: [System], outage: Outage, workaround: Workaround) {
       <ul><RuledOut systems={systems} outage={outage} workaround={workaround}/></ul>
     }
   </li>
-}
-
-// Nobody should vouch for steps that their ticks have hidden, so confirming waits for
-// `is_all_shown`.
-view EditorButtons(task: Task, is_all_shown: Bool) {
-  live decision = calls.deciding_on(SeenTask { id: task.id, details: task.details })
-
-  <div class="row">
-    <button
-      class="ghost"
-      on.click={
-        question = "Remove “{task.details.title}”?"
-        if await dialog.confirm(
-          question,
-          "Its workarounds go too.",
-          accept: "Remove task",
-          is_destructive: true,
-        ) {
-          await Server.routine_tasks.remove(@decision.seen)
-          router.push("/tasks")
-        }
-      }
-    >
-      <Icon name={icons.trash_2}/>
-      "Remove"
-    </button>
-    <button
-      disabled={not is_all_shown}
-      on.click={
-        await Server.routine_tasks.confirm(@decision.seen)
-        toasts.show("Marked as checked today.", kind: :success)
-      }
-    >
-      <Icon name={icons.check}/>
-      "Still correct"
-    </button>
-    <a class="button primary" href="/tasks/{task.id}/edit"><Icon name={icons.pencil}/>"Edit"</a>
-  </div>
 }
 
 view Resilience(systems: [System], task: Task) {

@@ -38,8 +38,14 @@ pub live since = @stored.value.since
 pub fn among(systems: [System]) -> List<Text> { @stored.value.among(systems) }
 
 pub fn set(systems: [System], system_id: Text, is_down: Bool) {
+  claim never uses network
+
   now = Clock.now()
   @stored.change(ticks => ticks.set(systems, system_id, is_down, now))
 }
 
-pub fn clear() { @stored.set(Ticks {}) }
+pub fn clear() {
+  claim never uses network
+
+  @stored.set(Ticks {})
+}
