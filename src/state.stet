@@ -85,10 +85,11 @@ pub State is saved_state.Stored {
     State { names, systems, departments, tasks } = after
 
     only_own_name = names.all_changes(before.names, (member_id, _, _) => member_id == tx.user_id)
-    tx.guard_rule(
+    kept_own_name = tx.keeps_rule(
       "only an admin can set someone else's name",
       only_own_name or tx.role >= Role.admin.rank(),
     )
+    proved require kept_own_name
 
     by_technician =
       systems.all_changes(before.systems, (_, _, _) => tx.role >= Role.technician.rank())
@@ -100,21 +101,36 @@ pub State is saved_state.Stored {
     kept_by_admin = tx.keeps_rule("only an admin changes departments and their editors", by_admin)
     proved require kept_by_admin
 
+    // Nobody becomes an editor and uses that in the same change, except by loading the example.
+    is_example = before.systems.size() == 0 and before.departments.size() == 0
     by_editor = tasks.all_changes(before.tasks, (_, old_task, new_task) => {
       (old_task is not some(was) or before.is_editor(tx.user_id, was.department_id))
         and (new_task is not some(now) or after.is_editor(tx.user_id, now.department_id))
+        and (new_task is not some(now)
+          or before.is_editor(tx.user_id, now.department_id)
+          or is_example)
     })
 
     kept_by_editor = tx.keeps_rule("only a department's editors change its tasks", by_editor)
     proved require kept_by_editor
 
+    stays_put = tasks.all_changes(before.tasks, (_, old_task, new_task) => {
+      old_task is none or new_task is none or old_task?.department_id == new_task?.department_id
+    })
+
+    kept_stays_put = tx.keeps_rule("a task stays in its department", stays_put)
+    proved require kept_stays_put
+
+    // The page labels an unchecked task as an example, which tells readers that it's made up.
     own_check = some(Checked { user_id: tx.user_id, at: tx.now })
-    is_signed = tasks.all_changes(before.tasks, (_, _, new_task) => {
-      new_task?.checked is none or new_task?.checked == own_check
+    is_signed = tasks.all_changes(before.tasks, (_, old_task, new_task) => {
+      new_task is not some(now)
+        or now.checked == own_check
+        or (is_example and old_task is none and now.checked is none)
     })
 
     kept_is_signed =
-      tx.keeps_rule("nobody's name stays on a task that someone else changes", is_signed)
+      tx.keeps_rule("whoever saves a task is its checker, unless it's the example", is_signed)
     proved require kept_is_signed
   }
 
@@ -129,6 +145,13 @@ pub State is saved_state.Stored {
     )
     kept_links_exist = checks.keeps_rule("a system only relies on systems that exist", links_exist)
     proved require kept_links_exist
+
+    no_self_link = systems.all_changes(before.systems, (id, _, new_system) => {
+      new_system is not some(now) or not now.details.relies_on.has(id)
+    })
+
+    kept_no_self_link = checks.keeps_rule("no system relies on itself", no_self_link)
+    proved require kept_no_self_link
 
     needs_exist = tasks.all_new_values(
       before.tasks,

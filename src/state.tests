@@ -2,6 +2,7 @@
 // would notice if a rule were weakened or removed.
 import ../share/model { Workaround }
 import ../share/wording { Name }
+import ./routine_tasks { task_details }
 
 fn system(name: Name, relies_on: List<Text> = []) -> SavedSystem {
   SavedSystem { details: SystemDetails { name, kind: :infrastructure, relies_on } }
@@ -11,7 +12,9 @@ fn department(name: Name, editors: List<Text>) -> SavedDepartment {
   SavedDepartment { details: DepartmentDetails { name, editors } }
 }
 
-fn task(department_id: Text, needs: List<Text> = [], checked: Checked? = none) -> SavedTask {
+fn checked_by(user_id: Text) -> Checked { Checked { user_id, at: Moment.epoch() } }
+
+fn task(department_id: Text, checked: Checked?, needs: List<Text> = []) -> SavedTask {
   workaround = Workaround { id: "1", title: "Take the lift", needs }
   SavedTask {
     department_id,
@@ -24,20 +27,23 @@ fn sample_state() -> State {
   var sample = State {}
   sample.systems.insert("power", system("Power"))
   sample.systems.insert("lifts", system("Lifts", ["power"]))
-  sample.departments.insert("wards", department("Wards", ["eve"]))
-  sample.departments.insert("labs", department("Labs", ["lee"]))
+  sample.departments.insert("wards", department("Wards", ["eve", "max"]))
+  sample.departments.insert("labs", department("Labs", ["lee", "max"]))
   sample.systems.insert("radio", system("Radio"))
-  sample.tasks.insert("bed", task("wards", ["radio"]))
+  sample.tasks.insert("bed", task("wards", checked_by("max"), ["radio"]))
   sample
 }
 
 // Returns whether the rules let `user_id` make this edit to the sample.
 fn is_allowed(user_id: Str, role: Role = :reader, make_edit: fn(edit State)) -> Bool {
-  before = sample_state()
+  broken_rule(sample_state(), user_id, role, make_edit) is none
+}
+
+fn broken_rule(before: State, user_id: Str, role: Role, make_edit: fn(edit State)) -> Text? {
   var after = copy before, tx = saved_state.fake_tx(user_id, Moment.epoch(), role.rank())
   make_edit(edit after)
   saved_state.run_rules(before, after, edit tx)
-  tx.broken_rule is none  // It's an Error, whose text() is the rule's message, or else its name.
+  tx.broken_rule.map(error => "{error}")
 }
 
 test "only an admin can set someone else's name" {
@@ -68,24 +74,72 @@ test "only an admin changes departments and their editors" {
   expect is_allowed("eve", role, current => current.departments.remove("labs")) == may
 }
 
+test "no system relies on itself" {
+  lifts = system("Lifts", ["power", "lifts"])
+  expect not is_allowed("tom", :technician, current => current.systems.put("lifts", lifts))
+}
+
 test "only a department's editors change its tasks" {
   (user_id, role) = (each("eve", "lee", "rae", ""), each(Role.reader, :admin))
-  expect is_allowed(user_id, role, current => current.tasks.put("bed", task("wards")))
+  (in_wards, in_labs) = (task("wards", checked_by(user_id)), task("labs", checked_by(user_id)))
+  expect is_allowed(user_id, role, current => current.tasks.put("bed", in_wards))
     == (user_id == "eve")
   expect is_allowed(user_id, role, current => current.tasks.remove("bed")) == (user_id == "eve")
-  expect is_allowed(user_id, role, current => current.tasks.put("new", task("labs")))
+  expect is_allowed(user_id, role, current => current.tasks.put("new", in_labs))
     == (user_id == "lee")
-  expect not is_allowed(user_id, role, current => current.tasks.put("bed", task("labs")))
+  expect not is_allowed(user_id, role, current => current.tasks.put("bed", in_labs))
+}
+
+test "an admin can't become an editor and add a task in one change" {
+  broken = broken_rule(sample_state(), "ada", :admin, current => {
+    current.departments.put("labs", department("Labs", ["ada"]))
+    current.tasks.put("new", task("labs", checked_by("ada")))
+  })
+
+  expect broken == "only a department's editors change its tasks"
+}
+
+test "not even someone who edits two departments moves a task between them" {
+  (in_wards, in_labs) = (task("wards", checked_by("max")), task("labs", checked_by("max")))
+  expect is_allowed("max", current => current.tasks.put("bed", in_wards))
+  expect is_allowed("max", current => current.tasks.put("new", in_labs))
+  expect broken_rule(sample_state(), "max", :reader, current => current.tasks.put("bed", in_labs))
+    == "a task stays in its department"
 }
 
 test "nobody's name stays on a task that someone else changes" {
   checked = Checked { user_id: each("eve", "lee"), at: Moment.epoch() + each(0s, 24h) }
-  expect is_allowed("eve", current => current.tasks.put("bed", task("wards", [], checked)))
-    == (checked == Checked { user_id: "eve", at: Moment.epoch() })
+  expect is_allowed("eve", current => current.tasks.put("bed", task("wards", checked)))
+    == (checked == checked_by("eve"))
+}
+
+test "a real task is never left unchecked, which would label it as an example" {
+  id = each("bed", "new")
+  unchecked = SavedTask { ..task("wards", none), details: task_details("Order linen") }
+  expect broken_rule(sample_state(), "eve", :admin, current => current.tasks.put(id, unchecked))
+    == "whoever saves a task is its checker, unless it's the example"
+}
+
+test "unchecked tasks only go in a binder that had no systems and no departments" {
+  (has_system, has_department) = (each(false, true), each(false, true))
+  var before = State {}
+  if has_system { before.systems.insert("power", system("Power")) }
+  if has_department {
+    before.departments.insert("wards", department("Wards", ["ada"]))
+  }
+
+  broken = broken_rule(before, "ada", :admin, current => {
+    current.departments.put("wards", department("Wards", ["ada"]))
+    current.tasks.put("bed", task("wards", none))
+  })
+
+  expect (broken is none) == (not has_system and not has_department)
 }
 
 test "a task's systems and its department exist" {
-  expect not is_allowed("eve", current => current.tasks.put("bed", task("wards", ["fax"])))
+  needs_fax = task("wards", checked_by("eve"), ["fax"])
+  expect broken_rule(sample_state(), "eve", :reader, current => current.tasks.put("bed", needs_fax))
+    == "a workaround only needs systems that exist"
   expect not is_allowed("tom", :technician, current => current.systems.remove("radio"))
   expect not is_allowed("ada", :admin, current => current.departments.remove("wards"))
 }
