@@ -22,6 +22,11 @@ export mutation add(
   edit tx: Tx,
   details: DepartmentDetails,
 ) -> Text {
+  claim if succeeds {
+    db.departments.row(result)?.details == details
+      and db.departments.differs_only_at(old db.departments, result)
+  }
+
   id = tx.new_id()
   check_details(db, id, details)
   db.departments.insert(id, SavedDepartment { details })
@@ -34,6 +39,14 @@ export mutation update(
   id: Text,
   change: Edit<DepartmentDetails>,
 ) -> DepartmentDetails {
+  // `over` gives what was typed, and fails unless it's handed the version that the caller saw.
+  claim if succeeds {
+    (old db.departments).row(id) is some(was)
+      and db.departments.row(id)?.details == change.over(was.details)
+  }
+
+  claim db.departments.differs_only_at(old db.departments, id)
+
   details = change.over(access.department(db, id).details)
   check_details(db, id, details)
   db.departments.put(id, SavedDepartment { details })
@@ -41,6 +54,13 @@ export mutation update(
 }
 
 export mutation remove(_admin: Staff, edit db: State, seen: Seen<ManagedDepartment>) {
+  claim if succeeds {
+    (old db.departments).row(seen.value.id)?.details == seen.value.details
+      and db.departments.row(seen.value.id) is none
+  }
+
+  claim db.departments.differs_only_at(old db.departments, seen.value.id)
+
   id = seen.value.id
   seen.check_unchanged(ManagedDepartment { id, details: access.department(db, id).details })
   if db.has_tasks_in(id) {

@@ -74,6 +74,18 @@ test "a department isn't removed from a screen that's out of date" {
   })
 }
 
+test "a form that's out of date doesn't give a department its old editors back" {
+  play(() => {
+    (admin, _) = (signed_in("admin"), editor_of("Pharmacy", "eve"))
+    seen = department_named("Pharmacy")
+    set_editors("Pharmacy", [])
+    renaming = Edit.of(seen.details, DepartmentDetails { ..seen.details, name: "Dispensary" })
+    expect admin.send(Server.departments.update(seen.id, renaming)) fails e
+      and e.code == "changed_elsewhere"
+    expect department_named("Pharmacy").details.editors.is_empty()
+  })
+}
+
 test "withdrawing an invitation takes that person off every department" {
   play(() => {
     (admin, (_, eve_id)) = (signed_in("admin"), invited("eve"))

@@ -15,6 +15,13 @@ export mutation add(
   department_id: Text,
   details: TaskDetails,
 ) -> Text {
+  claim if succeeds {
+    db.tasks.row(result) is some(task)
+      and task.department_id == department_id
+      and task.details == details
+      and db.tasks.differs_only_at(old db.tasks, result)
+  }
+
   access.check_edits(db, tx, department_id)
   id = tx.new_id()
   task = row_to_save(db, tx, id, department_id, details)
@@ -28,6 +35,13 @@ export mutation update(
   id: Text,
   change: Edit<TaskDetails>,
 ) -> TaskDetails {
+  // `over` gives what was typed, and fails unless it's handed the version that the editor saw.
+  claim if succeeds {
+    (old db.tasks).row(id) is some(was) and db.tasks.row(id)?.details == change.over(was.details)
+  }
+
+  claim db.tasks.differs_only_at(old db.tasks, id)
+
   saved = access.task_to_change(db, tx, id)
   details = change.over(saved.details)
   task = row_to_save(db, tx, id, saved.department_id, details)
@@ -37,13 +51,29 @@ export mutation update(
 
 // Records that the task is still right as it stands.
 export mutation confirm(edit db: State, edit tx: Tx, seen: Seen<SeenTask>) {
+  claim if succeeds {
+    is_as_seen(old db, seen.value) and is_as_seen(db, seen.value)
+  }
+
+  claim db.tasks.differs_only_at(old db.tasks, seen.value.id)
+
   saved = unchanged_task(db, tx, seen)
   db.tasks.put(seen.value.id, SavedTask { ..saved, checked: checked_now(tx) })
 }
 
 export mutation remove(edit db: State, edit tx: Tx, seen: Seen<SeenTask>) {
+  claim if succeeds {
+    is_as_seen(old db, seen.value) and db.tasks.row(seen.value.id) is none
+  }
+
+  claim db.tasks.differs_only_at(old db.tasks, seen.value.id)
+
   _ = unchanged_task(db, tx, seen)
   db.tasks.remove(seen.value.id)
+}
+
+spec fn is_as_seen(db: State, seen: SeenTask) -> Bool {
+  db.tasks.row(seen.id)?.details == seen.details
 }
 
 fn unchanged_task(db: State, tx: Tx, seen: Seen<SeenTask>) -> SavedTask {

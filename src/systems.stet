@@ -7,6 +7,11 @@ import ./access
 import ./state { SavedSystem, State }
 
 export mutation add(edit db: State, edit tx: Tx, details: SystemDetails) -> Text {
+  claim if succeeds {
+    db.systems.row(result)?.details == details
+      and db.systems.differs_only_at(old db.systems, result)
+  }
+
   access.check_records_systems(tx)
   id = tx.new_id()
   check_details(db, id, details)
@@ -20,6 +25,14 @@ export mutation update(
   id: Text,
   change: Edit<SystemDetails>,
 ) -> SystemDetails {
+  // `over` gives what was typed, and fails unless it's handed the version that the caller saw.
+  claim if succeeds {
+    (old db.systems).row(id) is some(was)
+      and db.systems.row(id)?.details == change.over(was.details)
+  }
+
+  claim db.systems.differs_only_at(old db.systems, id)
+
   details = change.over(access.system_to_change(db, tx, id).details)
   check_details(db, id, details)
   db.systems.put(id, SavedSystem { details })
@@ -27,6 +40,13 @@ export mutation update(
 }
 
 export mutation remove(edit db: State, edit tx: Tx, seen: Seen<System>) {
+  claim if succeeds {
+    (old db.systems).row(seen.value.id)?.details == seen.value.details
+      and db.systems.row(seen.value.id) is none
+  }
+
+  claim db.systems.differs_only_at(old db.systems, seen.value.id)
+
   id = seen.value.id
   saved = access.system_to_change(db, tx, id)
   seen.check_unchanged(System { id, details: saved.details })
