@@ -7,7 +7,7 @@ import ../share/wording { Name, Title }
 import ./account { joined, signed_in }
 import ./departments { add_department, set_editors }
 import ./main { play }
-import ./people { invited }
+import ./people { SeenRole, invited }
 import ./routine_tasks { SeenTask, task_details }
 import ./systems { system_details }
 import ./example
@@ -54,7 +54,11 @@ const not_for_technicians = "{not_for_readers} /_calls/systems/*"
 fn set_up_users(name: Str) -> Customer {
   (reader, signed_out, admin) = (joined(name), joined("old-{name}"), signed_in("admin"))
   expect signed_out.post("/_calls/sign_out", "").status() == 204
-  (leaver, leaver_id) = invited("left-{name}", :admin)
+  (leaver, leaver_id) = invited("left-{name}")
+  for (was, role) in [(Role.reader, Role.technician), (:technician, :admin)] {
+    admin.send(Server.people.set_role(Seen.of(SeenRole { id: leaver_id, role: was }), role))
+  }
+
   admin.send(Server.people.set_disabled(leaver_id, true))
   technician = invited("technician-{name}", :technician).0
   record_systems(technician, name)

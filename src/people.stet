@@ -3,6 +3,7 @@
 //
 // Nothing here sets a password or an address, since whoever can do that can sign in as anyone, and
 // read what's private to them. People choose their own passwords, by a link that's mailed to them.
+import calls { Seen }
 import server/backend { After, Staff, Tx }
 import server/members
 import server/password_reset
@@ -73,7 +74,19 @@ export mutation withdraw(staff: Staff, edit db: State, edit tx: Tx, id: Text) {
   departments.remove_editor(edit db, id)
 }
 
-export mutation set_role(staff: Staff, edit _db: State, edit tx: Tx, id: Text, role: Role) {
+// Someone's role as an admin saw it, when they chose another.
+pub data SeenRole { key id: Text, role: Role }
+
+export mutation set_role(
+  staff: Staff,
+  edit _db: State,
+  edit tx: Tx,
+  seen: Seen<SeenRole>,
+  role: Role,
+) {
+  id = seen.value.id
+  member = tx.members.get(id) else fail calls.not_found("That account has been removed.")
+  seen.check_unchanged(SeenRole { id, role: roles.with_rank(member.role) })
   members.set_role(edit tx, id, role.rank(), members.as_staff(staff), database)
 }
 

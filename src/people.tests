@@ -1,3 +1,4 @@
+import calls { Seen }
 import test_tabs { css, wait }
 import server/scenarios { TestClient, anonymous, checkpoint }
 import ./account { mailed_code, signed_in }
@@ -49,7 +50,11 @@ test "only an admin lists, invites, promotes or disables people" with scenarios 
     inviting = Server.people.invite("cy", "cy@example.com", :reader)
     expect ann.send(inviting) fails e and e.kind is :forbidden
     expect ann.send(Server.people.list()) fails e and e.kind is :forbidden
-    expect ann.send(Server.people.set_role(ann_id, :admin)) fails e and e.kind is :forbidden
+    for id in [ann_id, bo_id] {
+      promoting = Server.people.set_role(Seen.of(SeenRole { id, role: :reader }), :admin)
+      expect ann.send(promoting) fails e and e.kind is :forbidden
+    }
+
     expect ann.send(Server.people.set_disabled(bo_id, true)) fails e and e.kind is :forbidden
   })
 }
@@ -60,5 +65,31 @@ test "an admin can disable another, even the first, but not themselves" with sce
     ann.send(Server.people.set_disabled(id_of(ann, "admin"), true))
     expect first.send(Server.people.list()) fails e and e.kind is :signed_out
     expect ann.send(Server.people.set_disabled(ann_id, true)) fails e and e.kind is :forbidden
+  })
+}
+
+test "an admin whose screen is out of date doesn't undo another's change of role" with scenarios {
+  play(() => {
+    (first, (second, _), (bo, id)) =
+      (signed_in("admin"), invited("ann", :admin), invited("bo", :admin))
+    seen = Seen.of(SeenRole { id, role: :admin })
+    first.send(Server.people.set_role(seen, :reader))
+    expect second.send(Server.people.set_role(seen, :technician)) fails e
+      and e.code == "changed_elsewhere"
+    expect not bo.send(Server.account.me()).may_record_systems
+  })
+}
+
+test "an admin changes someone's role twice running" with scenarios, test_tabs {
+  play(() => {
+    (ann, office) = (invited("ann").0, signed_in("admin").open_tab("/people"))
+    for role in ["Admin", "Technical staff"] {
+      office.click("Change ann@example.com")
+      office.click(test_tabs.role(:menuitemradio, role))
+      wait(1s)
+    }
+
+    me = ann.send(Server.account.me())
+    expect me.may_record_systems and not me.is_admin
   })
 }

@@ -1,4 +1,5 @@
 // The admins' list of accounts. For anyone else the query is refused, and they get the error page.
+import calls
 import fields
 import icons { Icon }
 import extra/data_table { DataTable }
@@ -6,7 +7,7 @@ import widgets/dialog
 import widgets/menus
 import widgets/toasts
 import ../../src/departments { ManagedDepartment }
-import ../../src/people { Person }
+import ../../src/people { Person, SeenRole }
 import ../../src/roles { Role }
 import ./layout { Field, Shell }
 
@@ -73,12 +74,14 @@ view PeopleScreen() at "/people" in Shell {
 }
 
 view PersonMenu(person: Person) {
+  live decision = calls.deciding_on(SeenRole { id: person.id, role: person.role })
+
   <menus.Menu class="ghost icon" aria-label="Change {person.email}">
     view label() { <Icon name={icons.ellipsis}/> }
     for role in Role.all key role {
       <menus.RadioItem
         checked={role == person.role}
-        on.click={await Server.people.set_role(person.id, role)}
+        on.click={await Server.people.set_role(@decision.seen, role)}
       >
         {role_label(role)}
       </menus.RadioItem>
