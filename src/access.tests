@@ -29,13 +29,22 @@ test "only an admin can tell what someone's email address is" with scenarios {
   set_time_limit(5m)
   two_worlds.run(play, worlds => {
     (admin, (bo, _)) = (signed_in("admin"), invited("bo", :technician))
+    (eve, eve_id) = invited("eve")
     _ = worlds.secretly_either(
       owner: admin,
-      outsiders: [bo, anonymous()],
+      outsiders: [bo, eve, anonymous()],
       () => admin.post_call(Server.people.invite("Ann", "ann@example.com", :reader)),
       () => admin.post_call(Server.people.invite("Ann", "amy@example.com", :reader)),
     )
-    expect bo.send(Server.example.load()) fails e and e.kind is :forbidden
+
+    // The binder names a department's editors, which is the likeliest place for an address to show.
+    ann = admin.send(Server.people.list()).first_where(it => it.name == "Ann") else never
+    write_tasks(eve, add_department("Wards", [ann.id, eve_id]), "eve")
+    record_systems(bo, "bo")
+    for outsider in [bo, eve] {
+      expect outsider.send(Server.example.load()) fails e and e.kind is :forbidden
+    }
+
     expect anonymous().send(Server.example.load()) fails e and e.kind is :signed_out
   })
 }
@@ -54,16 +63,13 @@ const not_for_technicians = "{not_for_readers} /_calls/systems/*"
 fn set_up_users(name: Str) -> Customer {
   (reader, signed_out, admin) = (joined(name), joined("old-{name}"), signed_in("admin"))
   expect signed_out.post("/_calls/sign_out", "").status() == 204
-  (leaver, leaver_id) = invited("left-{name}")
-  for (was, role) in [(Role.reader, Role.technician), (:technician, :admin)] {
-    admin.send(Server.people.set_role(Seen.of(SeenRole { id: leaver_id, role: was }), role))
-  }
-
+  (leaver, leaver_id) = invited("left-{name}", :admin)
   admin.send(Server.people.set_disabled(leaver_id, true))
   technician = invited("technician-{name}", :technician).0
   record_systems(technician, name)
   (editor, editor_id) = invited("editor-{name}")
   write_tasks(editor, appoint_editor(editor_id, name), name)
+  change_roles(admin, invited("promoted-{name}").1)
   Customer {
     people: [copy editor, copy reader],
     staff: [admin, copy technician],
@@ -86,6 +92,15 @@ fn record_systems(technician: TestClient, name: Str) {
   id = technician.send(Server.systems.add(details))
   change = Edit.of(details, SystemDetails { ..details, note: "Mains" })
   _ = technician.send(Server.systems.update(id, change))
+}
+
+// This ends where it began, so that its first request would work again.
+fn change_roles(admin: TestClient, id: Text) {
+  var was = Role.reader
+  for role in [Role.technician, :admin, :reader] {
+    admin.send(Server.people.set_role(Seen.of(SeenRole { id, role: was }), role))
+    was = role
+  }
 }
 
 fn appoint_editor(editor_id: Text, name: Str) -> Text {
