@@ -1,4 +1,5 @@
 // What's in the binder, as both the server and the page know it.
+import ./patient_details
 import ./wording { Name, Note, Steps, Title }
 
 pub table Kind   | label: Str {
@@ -10,6 +11,12 @@ pub table Kind   | label: Str {
 
 // What technical staff record about a system. It fails if any system in `relies_on` does.
 pub data SystemDetails { name: Name, kind: Kind, note: Note = "", relies_on: List<Text> = [] }
+
+// This and a task's version name every field, so a new one won't compile until it's listed.
+pub fn SystemDetails.is_fit_to_save(self) -> Bool {
+  SystemDetails { name, note, kind: _, relies_on: _ } = self
+  patient_details.is_fit_to_save(name) and patient_details.is_fit_to_save(note)
+}
 
 pub data System { key id: Text, details: SystemDetails }
 
@@ -45,6 +52,19 @@ pub fn TaskDetails.systems_needed(self) -> List<Text> {
   }
 
   @workarounds.flat_map(it => it.needs)
+}
+
+pub fn TaskDetails.is_fit_to_save(self) -> Bool {
+  TaskDetails { title, workarounds } = self
+  patient_details.is_fit_to_save(title) and workarounds.all(it => it.is_fit_to_save())
+}
+
+// An id is never shown, but a caller can put any text in it, and everyone is sent it.
+fn Workaround.is_fit_to_save(self) -> Bool {
+  Workaround { id, title, steps, needs: _ } = self
+  patient_details.is_fit_to_save(id)
+    and patient_details.is_fit_to_save(title)
+    and patient_details.is_fit_to_save(steps)
 }
 
 // Who last saved a task or said that it was still right, and when.

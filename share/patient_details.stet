@@ -2,7 +2,9 @@
 // a real form, such as "MRN 4410298" or "DOB: 3 March 1950". It can't recognize a name. A number by
 // itself is let through, since workarounds are full of phone numbers.
 //
-// Saved text has to pass this too, so making it stricter is a change to the saved types.
+// There are two tests. `names_a_patient` is part of the saved types, so if it were made stricter, a
+// binder that was saved earlier might not load. `is_fit_to_save` is only asked of text as it's
+// saved, so put anything stricter there.
 
 const labels: [Str] = [
   "mrn", "medical record", "nhs", "chi", "ssn", "social security", "hospital number", "hospital no",
@@ -49,3 +51,46 @@ fn starts_with_identifier(text: Str) -> Bool {
 }
 
 fn digit_count(word: Str) -> Int { word.bytes.count(byte => byte.is_digit()) }
+
+// This also spots a number that has letters in it, as in "MRN: AB123456", or whose label is
+// repeated, as in "MRN: MRN4410298".
+pub fn is_fit_to_save(text: Str) -> Bool {
+  claim if result { not names_a_patient(text) }
+
+  not names_a_patient(text)
+    and not has_labeled_number(text)
+    and not has_labeled_number(without_prefixes(text))
+}
+
+// Each space is doubled, so that two labels in a row both have one on each side.
+fn has_labeled_number(text: Str) -> Bool {
+  text.lines().any(line => {
+    words = plain_words(line).replace(" ", "  ")
+    labels.any(label => {
+      words.split_text(" {label.replace(" ", "  ")} ").list()[1..].any(starts_with_identifier)
+    })
+  })
+}
+
+const longest_prefix = 4
+
+// Drops each short run of letters that's joined to a number, so "AB123456" becomes "123456", and
+// "AB-123456" becomes "-123456". A run that stands apart stays, since it may be a word, as in "on
+// 2222".
+fn without_prefixes(text: Str) -> Text {
+  var kept = "", letters = "", joiner = ""
+  for c in text.lower_ascii().chars {
+    if c is 'a'..='z' and joiner.is_empty() {
+      letters.push_char(c)
+    } else if c is '-' | '/' and joiner.is_empty() {
+      joiner.push_char(c)
+    } else {
+      if not c.is_digit() or letters.size > longest_prefix { kept.add(letters) }
+      kept.add(joiner)
+      (letters, joiner) = ("", "")
+      if c is 'a'..='z' { letters.push_char(c) } else { kept.push_char(c) }
+    }
+  }
+
+  kept + letters + joiner
+}

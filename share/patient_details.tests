@@ -18,7 +18,7 @@ test "a labeled record number or date of birth is spotted" {
 }
 
 test "instructions that only mention such things, and phone numbers, are let through" {
-  expect not names_a_patient(
+  expect is_fit_to_save(
     each(
       "",
       "Write the MRN and date of birth on the form",
@@ -30,8 +30,66 @@ test "instructions that only mention such things, and phone numbers, are let thr
       "Ring NHS Supply Chain on 01623 587173",
       "The newborn 4410 incubator",
       "Look up the hospital number on a 2026 label",
+      "Check the MRN on 2026 forms",
+      "Follow the NHS COVID-19 2026 plan",
+      "Use form AB123456",
     )
   )
 }
 
-test "any text gets an answer" (text: Text) { _ = names_a_patient(text) }
+test "a number with letters or a repeated label isn't saved, but one that was still loads" {
+  text = each(
+    "MRN: AB123456",
+    "Hospital number RX1234567",
+    "Patient ID ab-123456",
+    "MRN: MRN4410298",
+    "patient ID patient ID 1000",
+    "MRN-RXH/1234567",
+    "Ring the lab\nHospital no. AB12CD34",
+  )
+
+  expect not is_fit_to_save(text) and not names_a_patient(text)
+}
+
+// README.md gives these two lists as the limits of the test, so change it if they change.
+test "a name, or a number that doesn't directly follow a known label, isn't spotted" {
+  expect is_fit_to_save(
+    each(
+      "Jane Smith in bed 4",
+      "4410298",
+      "MRN\n4410298",
+      "MRN was 4410298",
+      "MRN AB 123456",
+      "URN 4410298",
+    )
+  )
+}
+
+test "a phone number that directly follows a label is refused, until it's reworded" {
+  (refused, reworded) = each(
+    ("Call the main hospital number 020 7946 0000", "Call the switchboard on 020 7946 0000"),
+    ("Ring NHS 111 or 999", "Ring 999 or NHS 111"),
+  )
+
+  expect not is_fit_to_save(refused) and is_fit_to_save(reworded)
+}
+
+type Letters = Int where 0 <= it <= 4
+type RecordNumber = Int where 1_000 <= it <= 9_999_999_999
+
+test "a labeled number is spotted, whatever is around it" (
+  before: Text,
+  letters: Letters,
+  number: RecordNumber,
+  after: Text,
+) {
+  for label in ["MRN", "Hospital number", "NHS no.", "patient ID", "Medical Record Number", "CHI"] {
+    for gap in [" ", ": ", "#", " - ", "\t"] {
+      expect not is_fit_to_save(
+        "{before} {label}{gap}{"RXHq".first_bytes(letters)}{number} {after}"
+      )
+    }
+  }
+}
+
+test "any text gets an answer" (text: Text) { _ = is_fit_to_save(text) }

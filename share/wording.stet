@@ -4,7 +4,10 @@ import ./patient_details { names_a_patient }
 // Every other kind is one of these, so no call can save text that skips the test.
 pub type Impersonal = Text
   where not names_a_patient(it),
-    "This looks like a patient's number or date of birth. The binder mustn't hold patient information."
+    "This looks like a patient's number or date of birth. The binder mustn't hold patient information. If it's a phone number, reword it, as in “Call the switchboard on 2222”."
+
+// The server says the same of text that only `is_fit_to_save` spots.
+pub const patient_warning = "This looks like a patient's number or date of birth. The binder mustn't hold patient information. If it's a phone number, reword it, as in “Call the switchboard on 2222”."
 
 pub type Name = Impersonal
   where not it.is_blank() and it.char_count() <= 60, "Enter a name of up to 60 characters."

@@ -2,6 +2,8 @@
 import calls { Edit, Seen }
 import unicode
 import server/backend { Staff, Tx }
+import ../share/patient_details { is_fit_to_save }
+import ../share/wording { patient_warning }
 import ./access
 import ./state { SavedDepartment, State }
 
@@ -71,6 +73,7 @@ export mutation remove(_admin: Staff, edit db: State, seen: Seen<ManagedDepartme
 }
 
 fn check_details(db: State, id: Str, details: DepartmentDetails) {
+  if not is_fit_to_save(details.name) { fail calls.invalid(patient_warning, field: "name") }
   namesake = db.departments.find(it => it.name, unicode.name_key(details.name))
   if namesake is some((other_id, _)) and other_id != id {
     fail calls.invalid("There's already a department with that name.", field: "name")

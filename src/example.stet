@@ -1,6 +1,7 @@
 // Fills an empty binder with the made-up hospital.
 import calls
 import server/backend { Staff, Tx }
+import ../share/patient_details { is_fit_to_save }
 import ./example_hospital
 import ./state { DepartmentDetails, SavedDepartment, SavedSystem, SavedTask, State }
 import ./systems
@@ -13,17 +14,24 @@ export mutation load(_admin: Staff, edit db: State, edit tx: Tx) {
   }
 
   for system in example_hospital.systems() {
+    check_wording(system.details.is_fit_to_save())
     systems.check_all_exist(db, system.details.relies_on)
     db.systems.insert(system.id, SavedSystem { details: system.details })
   }
 
   for (name, tasks) in example_hospital.departments() {
+    check_wording(is_fit_to_save(name))
     department_id = tx.new_id()
     department = SavedDepartment { details: DepartmentDetails { name, editors: [tx.user_id] } }
     db.departments.insert(department_id, department)
     for details in tasks {
+      check_wording(details.is_fit_to_save())
       systems.check_all_exist(db, details.systems_needed())
       db.tasks.insert(tx.new_id(), SavedTask { department_id, details, checked: none })
     }
   }
+}
+
+fn check_wording(is_fit: Bool) {
+  if not is_fit { panic("the example looks as if it names a patient") }
 }

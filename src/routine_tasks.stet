@@ -2,6 +2,7 @@
 import calls { Edit, Seen }
 import server/backend { Tx }
 import ../share/model { TaskDetails }
+import ../share/wording { patient_warning }
 import ./access
 import ./state { Checked, SavedTask, State }
 import ./systems
@@ -85,6 +86,7 @@ fn unchanged_task(db: State, tx: Tx, seen: Seen<SeenTask>) -> SavedTask {
 
 // Returns the row to save, or fails with what's wrong. Saving a task counts as checking it.
 fn row_to_save(db: State, tx: Tx, id: Str, department_id: Text, details: TaskDetails) -> SavedTask {
+  if not details.is_fit_to_save() { fail calls.invalid(patient_warning) }
   task = SavedTask { department_id, details, checked: checked_now(tx) }
   if db.tasks.find(it => it.title, task.title_key()) is some((other_id, _)) and other_id != id {
     fail calls.invalid("This department already has a task with that name.", field: "title")

@@ -148,8 +148,8 @@ test "the server refuses a patient's details, and a task with no workaround, fro
     way = `{"id":"1","title":"Ring","steps":"Dial"}`
     post = "/_calls/routine_tasks/add"
 
-    reply =
-      eve.post(post, good.replace("WAY", way).replace(each("Order", "Ring", "Dial"), "MRN 4410298"))
+    (field, number) = (each("Order", "Ring", "Dial"), each("MRN 4410298", "MRN: AB123456"))
+    reply = eve.post(post, good.replace("WAY", way).replace(field, number))
     expect reply.status() == 400 and reply.contains("mustn't hold patient information")
     expect eve.post(post, good.replace("WAY", each("", "{way},{way}"))).status() == 400
     expect all_tasks(eve).is_empty()

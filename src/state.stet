@@ -5,6 +5,7 @@ import server/members
 import server/saved_state
 import server/store
 import ../share/model { SystemDetails, TaskDetails }
+import ../share/patient_details { is_fit_to_save }
 import ../share/wording { Name }
 import ./roles { Role }
 
@@ -132,6 +133,21 @@ pub State is saved_state.Stored {
     kept_is_signed =
       tx.keeps_rule("whoever saves a task is its checker, unless it's the example", is_signed)
     proved require kept_is_signed
+
+    // This isn't an invariant, since text that was saved before it was added mustn't stop a start.
+    is_screened = systems.all_new_values(
+      before.systems,
+      it => it.details,
+      it => it.is_fit_to_save(),
+    )
+      and tasks.all_new_values(before.tasks, it => it.details, it => it.is_fit_to_save())
+      and departments.all_new_values(
+        before.departments,
+        it => it.details.name,
+        it => is_fit_to_save(it),
+      )
+    kept_is_screened = tx.keeps_rule("new text is screened for patient details", is_screened)
+    proved require kept_is_screened
   }
 
   // These hold for all the rows, so a new release also tests them on the rows that it starts with.

@@ -143,3 +143,33 @@ test "a task's systems and its department exist" {
   expect not is_allowed("tom", :technician, current => current.systems.remove("radio"))
   expect not is_allowed("ada", :admin, current => current.departments.remove("wards"))
 }
+
+fn with_workaround(workaround: Workaround) -> SavedTask {
+  first = Workaround { id: "first", title: "Walk" }
+  details = TaskDetails { title: "Move a bed", workarounds: [first, workaround] }
+  SavedTask { ..task("wards", checked_by("eve")), details }
+}
+
+test "no field is given text that looks like a patient's details" {
+  way = Workaround { id: "1", title: "Ring" }
+  titled = SavedTask { ..with_workaround(way), details: task_details("MRN AB123456") }
+  noted = SystemDetails { name: "Fax", kind: :clinical, note: "MRN AB123456" }
+  broken = broken_rule(sample_state(), "eve", :admin, current => match each(0..7) {
+    0 => current.tasks.put("bed", titled)
+    1 => current.tasks.put("bed", with_workaround(Workaround { ..way, id: "MRN AB123456" }))
+    2 => current.tasks.put("bed", with_workaround(Workaround { ..way, title: "MRN AB123456" }))
+    3 => current.tasks.put("bed", with_workaround(Workaround { ..way, steps: "MRN AB123456" }))
+    4 => current.systems.put("fax", system("MRN AB123456"))
+    5 => current.systems.put("fax", SavedSystem { details: noted })
+    else => current.departments.put("labs", department("MRN AB123456", []))
+  })
+
+  expect broken == "new text is screened for patient details"
+}
+
+test "a binder that was saved with such text can still be changed, and the text removed" {
+  var saved = sample_state()
+  saved.tasks.put("bed", with_workaround(Workaround { id: "1", title: "MRN AB123456" }))
+  expect broken_rule(saved, "tom", :technician, current => current.systems.remove("lifts")) is none
+  expect broken_rule(saved, "eve", :reader, current => current.tasks.remove("bed")) is none
+}

@@ -3,6 +3,7 @@ import calls { Edit, Seen }
 import unicode
 import server/backend { Tx }
 import ../share/model { System, SystemDetails }
+import ../share/wording { patient_warning }
 import ./access
 import ./state { SavedSystem, State }
 
@@ -66,6 +67,7 @@ export mutation remove(edit db: State, edit tx: Tx, seen: Seen<System>) {
 }
 
 fn check_details(db: State, id: Str, details: SystemDetails) {
+  if not details.is_fit_to_save() { fail calls.invalid(patient_warning) }
   namesake = db.systems.find(it => it.name, unicode.name_key(details.name))
   if namesake is some((other_id, _)) and other_id != id {
     fail calls.invalid("There's already a system with that name.", field: "name")

@@ -2,7 +2,9 @@ import calls { Edit, Seen }
 import tasks
 import server/scenarios { TestClient }
 import ../share/wording { Name }
+import ./account { signed_in }
 import ./binder
+import ./departments { DepartmentDetails }
 import ./main { play }
 import ./people { invited }
 
@@ -95,5 +97,20 @@ test "if one person removes a system as another comes to rely on it, just one su
       expect replies.count(reply => reply.status() == 200) == 1
       expect tom.send(Server.binder.contents()).systems.size is 0 | 2
     })
+  })
+}
+
+test "a patient's number is refused in a system's name or note, and in a department's name" {
+  play(() => {
+    admin = signed_in("admin")
+    (fax, id) = (system_details("Fax"), add_system(admin, "Fax"))
+    noted = SystemDetails { ..fax, note: "Hospital number RX1234567" }
+    replies = [
+      admin.post_call(Server.systems.add(system_details("MRN: AB123456"))),
+      admin.post_call(Server.systems.update(id, Edit.of(fax, noted))),
+      admin.post_call(Server.departments.add(DepartmentDetails { name: "MRN: AB123456" })),
+    ]
+
+    expect replies.all(it => it.status() == 400 and it.contains("mustn't hold patient information"))
   })
 }

@@ -81,7 +81,7 @@ test "reordering and removing workarounds changes which is offered first" {
 test "a mistake is explained, and what was typed stays" {
   play(() => {
     tab = open_editor("Reach a porter")
-    tab.type("Steps for choice 2", "For example, J Smith, MRN 4410298")
+    tab.type("Steps for choice 2", "For example, J Smith, MRN {each("4410298", "AB123456")}")
     tab.click("Save")
     expect tab.has_text(css("form"), "mustn't hold patient information")
     tab.type("Steps for choice 2", "Dial 88.")
