@@ -1,7 +1,8 @@
 # Notes
 
 ## Open questions
-- **How far should "no patient information" go?** No program can tell a patient's name from a porter's. The binder has no field for a patient, warns whoever is writing, and refuses text that looks like a record number or a date of birth. The rest is up to its editors.
+- **How far should "no patient information" go?** No program can tell a patient's name from a porter's. The binder has no field for a patient, warns whoever is writing, and refuses text that looks like a record number or a date of birth. The rest is up to its editors. It also refuses a phone number that directly follows a label, as in "hospital number 020 7946 0000". We left that, since it could as well be a patient's, and the editor can reword it.
+- **Does rule 11 cover invitations?** We assumed not. Inviting an address that hasn't yet accepted replaces its name and role, even if another admin has just set them.
 - **May anyone sign up?** The review lists the hospital's weakest points, so we assumed not. An admin invites each person.
 - **Does a system fail if any one thing that it relies on fails?** We assumed so, since that never offers too much. To record a pair that back each other up, such as mains power and a generator, list them as one system.
 
@@ -27,7 +28,7 @@
 | Admin | Also do what technical staff do, invite and disable people, give roles, manage departments, and load the example |
 
 ## Other rules that a user would notice
-- Ticks belong to one account in one browser. Its tabs share them, and they last until they're cleared or that person signs out. People who share an account and a browser share their ticks.
+- Ticks belong to one account in one browser. Its tabs share them, and they last until they're cleared, that person signs out, or someone else signs in there. A session that has ended can lose them too. People who share an account and a browser share their ticks.
 - A workaround that the ticks rule out is shown struck through, with the reason and without its steps. The review, the task editor and the paper copy ignore ticks.
 - When no workaround is left, the reader is told to go to the person in charge of their area. An editor can't word that, since it might then need a system that nobody has recorded.
 - A task has from 1 to 20 workarounds, and stays in the department that it was added to.
@@ -36,6 +37,7 @@
 - Saving a task, or pressing Still correct, marks it as checked by that editor. After 365 days it's labeled as due for a check, and is still offered. Still correct is disabled while the editor's ticks hide any of its steps.
 - Earlier versions of a task can't be seen or brought back.
 - A department can only be removed once it has no tasks.
+- A change of role is refused if another admin has changed that role since it was shown.
 - Disabling someone, or withdrawing their invitation, takes them off every department. Enabling them doesn't put them back.
 - The example only loads into a binder that has no systems and no departments. It makes that admin an editor of its departments, and each of its tasks is labeled Example until an editor saves or confirms it.
 - An unsaved task is kept on its editor's device until they save it, cancel or sign out.
