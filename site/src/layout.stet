@@ -9,6 +9,7 @@ import widgets/menus
 import widgets/toasts
 import widgets/tooltips
 import ../../src/account
+import ../../src/binder
 import ./sign_in { SignInAgain }
 
 // Goes around every screen.
@@ -26,6 +27,10 @@ pub view Layout(children: view()) {
 // Goes around the screens that need an account.
 pub view Shell(children: view()) in Layout {
   live me = await Server.account.me()
+
+  // The page forgets a result that nothing is using. This holds on to the binder behind screens that
+  // don't show it, since the server may be gone by the time that the reader comes back.
+  live _contents = await Server.binder.contents()
 
   task live { await Server.follow_changes() }
 
