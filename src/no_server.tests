@@ -74,3 +74,14 @@ test "no link in the bar loses the binder, even if its own screen can't be drawn
     check_binder_works(tab)
   })
 }
+
+test "an editor who confirms a task after the server has died can still get back to the binder" {
+  play(() => {
+    tab = with_example().open_tab("/")
+    tab.click("View a scan")
+    kill()
+    tab.click("Still correct")
+    wait(10m)
+    check_binder_works(tab)
+  })
+}
