@@ -1,9 +1,11 @@
 // An open binder goes on working when its server can't be reached, which is when it's needed most.
-import test_tabs { BrowserTab }
+import test_tabs { BrowserTab, css }
 import server/scenarios { kill, wait }
 import ./binder_screen { offered }
+import ./departments { add_department }
 import ./example { with_example }
 import ./main { play }
+import ./people
 import ./routine_tasks { task_named }
 
 with scenarios, test_tabs
@@ -82,6 +84,90 @@ test "an editor who confirms a task after the server has died can still get back
     kill()
     tab.click("Still correct")
     wait(10m)
+    check_binder_works(tab)
+  })
+}
+
+// Each way that the page has to save something.
+table Save          | address: Str {
+  add_task          | "/tasks/new"
+  edit_task         | "/tasks/ID/edit"
+  confirm_task      | "/tasks/ID"
+  remove_task       | "/tasks/ID"
+  add_system        | "/systems?show=list"
+  edit_system       | "/systems/radios"
+  remove_system     | "/systems/radios"
+  add_department    | "/departments"
+  edit_department   | "/departments"
+  remove_department | "/departments"
+  invite            | "/people"
+  set_role          | "/people"
+  disable           | "/people"
+  withdraw          | "/people"
+  change_password   | "/account"
+}
+
+fn try_to(tab: BrowserTab, save: Save) {
+  match save {
+    :add_task => {
+      tab.type("Department", "Imaging")
+      fill_in(tab, ["Task", "What to do for choice 1"], "Add task")
+    }
+    :edit_task => fill_in(tab, ["Task"], "Save")
+    :confirm_task => tab.click("Still correct")
+    :remove_task => click_each(tab, ["Remove", "Remove task"])
+    :add_system => {
+      tab.click("New system")
+      tab.type(css("dialog select"), "operations")
+      fill_in(tab, ["Name"], "Add system")
+    }
+    :edit_system => {
+      tab.click("Edit")
+      fill_in(tab, ["Name"], "Save")
+    }
+    :remove_system => click_each(tab, ["Remove", "Remove system"])
+    :add_department => {
+      tab.click("New department")
+      fill_in(tab, ["Name"], "Add department")
+    }
+    :edit_department => {
+      tab.click("Edit Wards")
+      fill_in(tab, ["Name"], "Save")
+    }
+    :remove_department => click_each(tab, ["Remove Wards", "Remove department"])
+    :invite => {
+      tab.click("Invite someone")
+      fill_in(tab, ["Their name", "Their email"], "Invite")
+    }
+    :set_role => click_each(tab, ["Change zed@example.com", "Technical staff"])
+    :disable => click_each(tab, ["Change zed@example.com", "Disable account"])
+    :withdraw => click_each(tab, ["Change zed@example.com", "Withdraw invitation"])
+    :change_password => fill_in(tab, ["Current password", "New password"], "Change password")
+  }
+}
+
+fn fill_in(tab: BrowserTab, fields: [Str], button: Str) {
+  for field in fields { tab.type(field, "anything@example.com") }
+  tab.click(button)
+}
+
+fn click_each(tab: BrowserTab, buttons: [Str]) {
+  for button in buttons { tab.click(button) }
+}
+
+test "no save that's waiting for a dead server keeps its tab from the binder" {
+  set_time_limit(3m)
+  save = each(Save.all)
+  play(() => {
+    (admin, _) = (with_example(), add_department("Wards"))
+    admin.send(Server.people.invite("Zed", "zed@example.com", :reader))
+    tab = admin.open_tab(save.address.replace("ID", task_named(admin, "View a scan").id))
+    kill()
+    try_to(tab, save)
+
+    // A dialog can't be closed in the first 30 seconds of its save.
+    wait(35s)
+    if tab.is_visible(css("dialog")) { tab.click("Cancel") }
     check_binder_works(tab)
   })
 }
