@@ -24,6 +24,8 @@ export mutation add(
   edit tx: Tx,
   details: DepartmentDetails,
 ) -> Text {
+  run in background
+
   claim if succeeds {
     db.departments.row(result)?.details == details
       and db.departments.differs_only_at(old db.departments, result)
@@ -41,6 +43,8 @@ export mutation update(
   id: Text,
   change: Edit<DepartmentDetails>,
 ) -> DepartmentDetails {
+  run in background
+
   // `over` gives what was typed, and fails unless it's handed the version that the caller saw.
   claim if succeeds {
     (old db.departments).row(id) is some(was)
@@ -56,6 +60,8 @@ export mutation update(
 }
 
 export mutation remove(_admin: Staff, edit db: State, seen: Seen<ManagedDepartment>) {
+  run in background
+
   claim if succeeds {
     (old db.departments).row(seen.value.id)?.details == seen.value.details
       and db.departments.row(seen.value.id) is none

@@ -9,6 +9,8 @@ import ./systems
 // Only a department's editors may add its tasks, so the admin becomes an editor of each. The tasks
 // are left unchecked, by which the page labels them as examples.
 export mutation load(_admin: Staff, edit db: State, edit tx: Tx) {
+  run in background
+
   if db.systems.size() > 0 or db.departments.size() > 0 or db.tasks.size() > 0 {
     fail calls.invalid("The example can only be loaded into an empty binder.")
   }

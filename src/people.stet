@@ -53,6 +53,8 @@ export query list(staff: Staff) -> List<Person> {
 // Checking the mail settings needs a port, which a transaction can't use. So this returns `After`,
 // and Invitation's `save` is the transaction.
 export mutation invite(_: Staff, name: UserName, email: Text, role: Role) -> After<Invitation, ()> {
+  run in background
+
   account_mail.check_can_send()
   After(Invitation { name, email, role })
 }
@@ -69,6 +71,8 @@ Invitation is backend.Change {
 
 // Removes someone who hasn't accepted, which ends their link and frees their address.
 export mutation withdraw(staff: Staff, edit db: State, edit tx: Tx, id: Text) {
+  run in background
+
   members.withdraw_invitation(edit tx, id, members.as_staff(staff), database)
   db.names.remove(id)
   departments.remove_editor(edit db, id)
@@ -84,6 +88,8 @@ export mutation set_role(
   seen: Seen<SeenRole>,
   role: Role,
 ) {
+  run in background
+
   id = seen.value.id
   member = tx.members.get(id) else fail calls.not_found("That account has been removed.")
   seen.check_unchanged(SeenRole { id, role: roles.with_rank(member.role) })
@@ -99,6 +105,8 @@ export mutation set_disabled(
   id: Text,
   is_disabled: Bool,
 ) {
+  run in background
+
   if is_disabled {
     members.disable(edit tx, id, members.as_staff(staff), database)
     departments.remove_editor(edit db, id)

@@ -16,6 +16,8 @@ export mutation add(
   department_id: Text,
   details: TaskDetails,
 ) -> Text {
+  run in background
+
   claim if succeeds {
     db.tasks.row(result) is some(task)
       and task.department_id == department_id
@@ -36,6 +38,8 @@ export mutation update(
   id: Text,
   change: Edit<TaskDetails>,
 ) -> TaskDetails {
+  run in background
+
   // `over` gives what was typed, and fails unless it's handed the version that the editor saw.
   claim if succeeds {
     (old db.tasks).row(id) is some(was) and db.tasks.row(id)?.details == change.over(was.details)
@@ -52,6 +56,8 @@ export mutation update(
 
 // Records that the task is still right as it stands.
 export mutation confirm(edit db: State, edit tx: Tx, seen: Seen<SeenTask>) {
+  run in background
+
   claim if succeeds {
     is_as_seen(old db, seen.value) and is_as_seen(db, seen.value)
   }
@@ -63,6 +69,8 @@ export mutation confirm(edit db: State, edit tx: Tx, seen: Seen<SeenTask>) {
 }
 
 export mutation remove(edit db: State, edit tx: Tx, seen: Seen<SeenTask>) {
+  run in background
+
   claim if succeeds {
     is_as_seen(old db, seen.value) and db.tasks.row(seen.value.id) is none
   }

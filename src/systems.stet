@@ -8,6 +8,8 @@ import ./access
 import ./state { SavedSystem, State }
 
 export mutation add(edit db: State, edit tx: Tx, details: SystemDetails) -> Text {
+  run in background
+
   claim if succeeds {
     db.systems.row(result)?.details == details
       and db.systems.differs_only_at(old db.systems, result)
@@ -26,6 +28,8 @@ export mutation update(
   id: Text,
   change: Edit<SystemDetails>,
 ) -> SystemDetails {
+  run in background
+
   // `over` gives what was typed, and fails unless it's handed the version that the caller saw.
   claim if succeeds {
     (old db.systems).row(id) is some(was)
@@ -41,6 +45,8 @@ export mutation update(
 }
 
 export mutation remove(edit db: State, edit tx: Tx, seen: Seen<System>) {
+  run in background
+
   claim if succeeds {
     (old db.systems).row(seen.value.id)?.details == seen.value.details
       and db.systems.row(seen.value.id) is none

@@ -28,8 +28,8 @@ pub view Layout(children: view()) {
 pub view Shell(children: view()) in Layout {
   live me = await Server.account.me()
 
-  // The page forgets a result that nothing is using. This holds on to the binder behind screens that
-  // don't show it, since the server may be gone by the time that the reader comes back.
+  // The page forgets a result that nothing is using. This holds on to the binder behind screens
+  // that don't show it, since the server may be gone by the time that the reader comes back.
   live _contents = await Server.binder.contents()
 
   task live { await Server.follow_changes() }
