@@ -106,3 +106,11 @@ test "someone who has left is no longer named as an editor, and their department
     expect contents.departments[0].editor_names.is_empty() and contents.tasks.size == 1
   })
 }
+
+test "someone who was disabled after they were picked isn't made an editor" {
+  play(() => {
+    (admin, (_, eve_id)) = (signed_in("admin"), invited("eve"))
+    admin.send(Server.people.set_disabled(eve_id, true))
+    expect add_department("Wards", [eve_id]) fails e and e.message.contains("no longer has")
+  })
+}
