@@ -114,3 +114,30 @@ test "someone who was disabled after they were picked isn't made an editor" {
     expect add_department("Wards", [eve_id]) fails e and e.message.contains("no longer has")
   })
 }
+
+type Step = add_department | edit_department | disable | enable | withdraw
+
+// Any step may be refused. Zed never accepts his invitation, so it can be withdrawn.
+test "after any three steps by admins, every editor has an account that isn't disabled" {
+  set_time_limit(2m)
+  steps = [each(Step.all), each(Step.all), each(Step.all)]
+  play(() => {
+    admin = signed_in("admin")
+    admin.send(Server.people.invite("Zed", "zed@example.com", :reader))
+    zed = admin.send(Server.people.list()).first_where(it => it.name == "Zed") else never
+    _ = add_department("Wards")
+    for step in steps {
+      match step {
+        :add_department => _ = add_department("Labs", [zed.id]) catch _ { "" }
+        :edit_department => set_editors("Wards", [zed.id]) catch _ {}
+        :disable => _ = admin.post_call(Server.people.set_disabled(zed.id, true))
+        :enable => _ = admin.post_call(Server.people.set_disabled(zed.id, false))
+        :withdraw => _ = admin.post_call(Server.people.withdraw(zed.id))
+      }
+
+      enabled = admin.send(Server.people.list()).filter(it => not it.is_disabled).map(it => it.id)
+      editors = admin.send(Server.departments.list()).flat_map(it => it.details.editors)
+      expect editors.all(id => enabled.has(id))
+    }
+  })
+}
