@@ -32,7 +32,7 @@ export mutation add(
   }
 
   id = tx.new_id()
-  check_details(db, id, details)
+  check_details(db, tx, id, details)
   db.departments.insert(id, SavedDepartment { details })
   id
 }
@@ -40,6 +40,7 @@ export mutation add(
 export mutation update(
   _admin: Staff,
   edit db: State,
+  edit tx: Tx,
   id: Text,
   change: Edit<DepartmentDetails>,
 ) -> DepartmentDetails {
@@ -54,7 +55,7 @@ export mutation update(
   claim db.departments.differs_only_at(old db.departments, id)
 
   details = change.over(access.department(db, id).details)
-  check_details(db, id, details)
+  check_details(db, tx, id, details)
   db.departments.put(id, SavedDepartment { details })
   details
 }
@@ -78,16 +79,16 @@ export mutation remove(_admin: Staff, edit db: State, seen: Seen<ManagedDepartme
   db.departments.remove(id)
 }
 
-fn check_details(db: State, id: Str, details: DepartmentDetails) {
+fn check_details(db: State, tx: Tx, id: Str, details: DepartmentDetails) {
   if not is_fit_to_save(details.name) { fail calls.invalid(patient_warning, field: "name") }
   namesake = db.departments.find(it => it.name, unicode.name_key(details.name))
   if namesake is some((other_id, _)) and other_id != id {
     fail calls.invalid("There's already a department with that name.", field: "name")
   }
 
-  if not details.editors.all(editor => db.names.has(editor)) {
+  if not details.editors.all(editor => tx.members.get(editor)?.disabled == false) {
     fail calls.invalid(
-      "One of those editors no longer has an account. Take them off, and save again."
+      "One of those editors is disabled, or no longer has an account. Take them off, and save again."
     )
   }
 }
