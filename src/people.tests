@@ -93,3 +93,15 @@ test "an admin changes someone's role twice running" with scenarios, test_tabs {
     expect me.may_record_systems and not me.is_admin
   })
 }
+
+test "sending an invitation again doesn't undo another admin's change of role" with scenarios {
+  play(() => {
+    (first, (second, _)) = (signed_in("admin"), invited("ann", :admin))
+    inviting = Server.people.invite("Zed", "zed@example.com", :admin)
+    first.send(inviting)
+    seen = Seen.of(SeenRole { id: id_of(second, "zed"), role: :admin })
+    second.send(Server.people.set_role(seen, :reader))
+    _ = first.post_call(inviting)
+    expect first.send(Server.people.list()).first_where(it => it.name == "Zed")?.role == :reader
+  })
+}
