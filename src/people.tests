@@ -105,3 +105,23 @@ test "sending an invitation again doesn't undo another admin's change of role" w
     expect first.send(Server.people.list()).first_where(it => it.name == "Zed")?.role == :reader
   })
 }
+
+test "a second invitation changes nobody, and only sends a new link if it matches the first"
+    with scenarios {
+  (name, role) = (each("Zed", "Zoe"), each(Role.all))
+  address = each("zed@example.com", "ZED@example.com")
+  play(() => {
+    (admin, at_first) = (signed_in("admin"), checkpoint())
+    admin.send(Server.people.invite("Zed", "zed@example.com", :technician))
+    (first_code, everyone) = (mailed_code("zed", at_first), admin.send(Server.people.list()))
+
+    since = checkpoint()
+    reply = admin.post_call(Server.people.invite(name, address, role))
+    expect admin.send(Server.people.list()) == everyone
+
+    is_same = name == "Zed" and role == :technician
+    expect reply.status() == (if is_same { 200 } else { 400 })
+    code = if is_same { mailed_code("zed", since) } else { first_code }
+    anonymous().send(Server.reset.set_password(code, "a-password"))
+  })
+}
