@@ -2,7 +2,6 @@
 
 ## Open questions
 - **How far should "no patient information" go?** No program can tell a patient's name from a porter's. The binder has no field for a patient, warns whoever is writing, and refuses text that looks like a record number or a date of birth. The rest is up to its editors. It also refuses a phone number that directly follows a label, as in "hospital number 020 7946 0000". We left that, since it could as well be a patient's, and the editor can reword it.
-- **Does rule 11 cover invitations?** We assumed not. Inviting an address that hasn't yet accepted replaces its name and role, even if another admin has just set them.
 - **May anyone sign up?** The review lists the hospital's weakest points, so we assumed not. An admin invites each person.
 - **Does a system fail if any one thing that it relies on fails?** We assumed so, since that never offers too much. To record a pair that back each other up, such as mains power and a generator, list them as one system.
 
@@ -38,6 +37,7 @@
 - Earlier versions of a task can't be seen or brought back.
 - A department can only be removed once it has no tasks.
 - A change of role is refused if another admin has changed that role since it was shown.
-- Disabling someone, or withdrawing their invitation, takes them off every department. Enabling them doesn't put them back.
+- Inviting someone again before they've accepted sends a new link. It's refused unless the name and role are the ones that they have.
+- Disabling someone, or withdrawing their invitation, takes them off every department. A disabled person can't be made an editor, and enabling them doesn't put them back.
 - The example only loads into a binder that has no systems and no departments. It makes that admin an editor of its departments, and each of its tasks is labeled Example until an editor saves or confirms it.
 - An unsaved task is kept on its editor's device until they save it, cancel or sign out.

@@ -64,6 +64,14 @@ data Invitation { name: UserName, email: Text, role: Role }
 Invitation is backend.Change {
   fn save(self, staff: Staff, edit db: State, edit tx: Tx) {
     member = password_reset.invite(edit tx, @email, members.as_staff(staff), database)
+
+    // The form doesn't show what an earlier invitation says, so it mustn't replace that.
+    if db.names.get(member.id) is some(name) and (name != @name or member.role != @role.rank()) {
+      fail calls.invalid(
+        "That address has been invited with another name or role. To send a new link, enter them as they're listed. To change the name, withdraw the invitation first."
+      )
+    }
+
     members.set_role(edit tx, member.id, @role.rank(), members.as_staff(staff), database)
     db.names.put(member.id, @name)
   }
