@@ -125,3 +125,19 @@ test "a second invitation changes nobody, and only sends a new link if it matche
     anonymous().send(Server.reset.set_password(code, "a-password"))
   })
 }
+
+test "two admins who disable someone at about the same time leave them disabled"
+    with scenarios, test_tabs {
+  play(() => {
+    (first, (second, _), (_, id)) = (signed_in("admin"), invited("ann", :admin), invited("eve"))
+    office = first.open_tab("/people")
+    office.click("Change eve@example.com")
+    office.press("end")
+    expect office.is_focused("Disable account")
+    second.send(Server.people.set_disabled(id, true))
+    wait(2s)
+    office.press("enter")
+    wait(1s)
+    expect second.send(Server.people.list()).any(it => it.id == id and it.is_disabled)
+  })
+}
