@@ -141,3 +141,25 @@ test "two admins who disable someone at about the same time leave them disabled"
     expect second.send(Server.people.list()).any(it => it.id == id and it.is_disabled)
   })
 }
+
+test "the item that an admin is on in a person's menu never becomes another one"
+    with scenarios, test_tabs {
+  (was_disabled, position) = (each(false, true), each(0..5))
+  play(() => {
+    admin = signed_in("admin")
+    admin.send(Server.people.invite("Zed", "zed@example.com", :reader))
+    id = id_of(admin, "zed")
+    if was_disabled { admin.send(Server.people.set_disabled(id, true)) }
+    office = signed_in("admin").open_tab("/people")
+    office.click("Change zed@example.com")
+    office.press("home")
+    for _ in 0..position { office.press("down") }
+    chosen = office.texts(css("[role^=menuitem]:focus"))
+    expect chosen.size == 1
+
+    admin.send(Server.people.set_disabled(id, not was_disabled))
+    wait(2s)
+    focused = office.texts(css("[role^=menuitem]:focus"))
+    expect focused == chosen or focused.is_empty()
+  })
+}
