@@ -87,9 +87,16 @@ view PersonMenu(person: Person) {
       </menus.RadioItem>
     }
     <hr/>
-    <menus.MenuItem on.click={await Server.people.set_disabled(person.id, not person.is_disabled)}>
-      if person.is_disabled { "Enable account" } else { "Disable account" }
-    </menus.MenuItem>
+    // As a single item, another admin's change would reverse its meaning while it had the focus.
+    if person.is_disabled {
+      <menus.MenuItem on.click={await Server.people.set_disabled(person.id, false)}>
+        "Enable account"
+      </menus.MenuItem>
+    } else {
+      <menus.MenuItem on.click={await Server.people.set_disabled(person.id, true)}>
+        "Disable account"
+      </menus.MenuItem>
+    }
     if person.is_invited {
       <menus.MenuItem on.click={await Server.people.withdraw(person.id)}>
         "Withdraw invitation"
