@@ -204,3 +204,14 @@ test "a tick on a system that's then removed is dropped, and doesn't date the ne
     expect tab.is_visible("Down: Pagers.") and tab.is_visible("First ticked 2 hours ago")
   })
 }
+
+test "an old tick that's taken back doesn't date the ones that are left" {
+  play(() => {
+    tab = with_example().open_tab("/")
+    tab.click("Wi-Fi")
+    wait(5h)
+    for system in ["Pagers", "Wi-Fi"] { tab.click(system) }
+    wait(2h)
+    expect tab.is_visible("Down: Pagers.") and tab.is_visible("First ticked 2 hours ago")
+  })
+}
