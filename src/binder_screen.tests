@@ -1,8 +1,10 @@
 // The reader's screen, with the example hospital. The answers here were worked out by hand.
 import calls { Edit, Seen }
+import random
 import test_tabs { BrowserTab, css, open_tab }
-import server/scenarios { becomes_true, wait }
+import server/scenarios { becomes_true, move_clock, wait }
 import ../share/model { SystemDetails }
+import ../share/wording { Name }
 import ./account { sign_in_by_form, signed_in }
 import ./example { with_example }
 import ./main { play }
@@ -213,5 +215,34 @@ test "an old tick that's taken back doesn't date the ones that are left" {
     for system in ["Pagers", "Wi-Fi"] { tab.click(system) }
     wait(2h)
     expect tab.is_visible("Down: Pagers.") and tab.is_visible("First ticked 2 hours ago")
+  })
+}
+
+test "the age that's shown is that of the oldest tick that still counts" {
+  set_time_limit(3m)
+  names: List<Name> = ["Fax", "Telex", "Tannoy"]
+  var rng = random.new(u32(each(0..6)))
+  play(() => {
+    admin = with_example()
+    for name in names { _ = add_system(admin, name) }
+    tab = admin.open_tab("/")
+    var hour_ticked = Map<Text, Int>()
+    for hour in [0, 2, 4, 6, 8, 10, 12, 14] {
+      name = names[rng.below(3)]
+      is_replaced = rng.below(4) == 0
+      if is_replaced {
+        admin.send(Server.systems.remove(Seen.of(system_named(admin, name))))
+        _ = add_system(admin, name)
+      } else {
+        tab.click(name)
+      }
+
+      if hour_ticked.swap_remove(name) is none and not is_replaced { hour_ticked[name] = hour }
+      move_clock(2h)
+      tab.reload()
+      oldest = hour_ticked.values().min()
+      expect tab.texts(css(".situation small"))
+        == if oldest is some(at) { ["First ticked {hour + 2 - at} hours ago"] } else { [] }
+    }
   })
 }
