@@ -83,7 +83,7 @@ view Situation(contents: Binder, ticked: [Text], outage: Outage) {
       }
     </p>
     if not ticked.is_empty() {
-      if ticks.since is some(at) {
+      if ticks.first_ticked(contents.systems) is some(at) {
         <small>"First ticked " <RelativeTime at={at} is_past={true}/></small>
       }
       <button class="small" on.click={ticks.clear()}>"Clear ticks"</button>

@@ -34,7 +34,7 @@ pub view TickList(systems: [System], ticked: [Text], outage: Outage) {
             system={system}
             is_ticked={ticked.has(system.id)}
             cause={cause_of(systems, outage, system.id)}
-            on.change={ticks.set(systems, system.id, value)}
+            on.change={ticks.set(system.id, value)}
           />
         }
       </fieldset>
