@@ -51,6 +51,19 @@ test "a number with letters or a repeated label isn't saved, but one that was st
   expect not is_fit_to_save(text) and not names_a_patient(text)
 }
 
+test "a date of birth in words, or details that are pasted from a form, aren't saved" {
+  expect not is_fit_to_save(
+    each(
+      "DOB: 3 Mar 50",
+      "J Smith, born on the 3rd of March 1950",
+      "Date of Birth (DD/MM/YYYY): 03/03/1950",
+      "Name\nJ Smith\nMRN\n4410298",
+      "PatientID: 4410298",
+      "M.R.N. 4410298",
+    )
+  )
+}
+
 // README.md gives these two lists as the limits of the test, so change it if they change.
 test "a name, or a number that doesn't directly follow a known label, isn't spotted" {
   expect is_fit_to_save(
