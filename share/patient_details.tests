@@ -33,6 +33,10 @@ test "instructions that only mention such things, and phone numbers, are let thr
       "Check the MRN on 2026 forms",
       "Follow the NHS COVID-19 2026 plan",
       "Use form AB123456",
+      "Write these on the form:\nName\nDOB\nMRN\nA porter on 2222 will collect it",
+      "Ring NHS 111:\n2 is the option to press",
+      "Ask for the DOB. The 2026 form has a box for it",
+      "Patient IDs changed on 3 March 2026",
     )
   )
 }
@@ -67,14 +71,7 @@ test "a date of birth in words, or details that are pasted from a form, aren't s
 // README.md gives these two lists as the limits of the test, so change it if they change.
 test "a name, or a number that doesn't directly follow a known label, isn't spotted" {
   expect is_fit_to_save(
-    each(
-      "Jane Smith in bed 4",
-      "4410298",
-      "MRN\n4410298",
-      "MRN was 4410298",
-      "MRN AB 123456",
-      "URN 4410298",
-    )
+    each("Jane Smith in bed 4", "4410298", "MRN was 4410298", "MRN AB 123456", "URN 4410298")
   )
 }
 
@@ -90,6 +87,9 @@ test "a phone number that directly follows a label is refused, until it's reword
 type Letters = Int where 0 <= it <= 4
 type RecordNumber = Int where 1_000 <= it <= 9_999_999_999
 
+// What a form puts between a label and its value.
+const gaps: [Str] = [" ", ": ", "#", " - ", "\t", "\n", ":\r\n", ":\n\n  "]
+
 test "a labeled number is spotted, whatever is around it" (
   before: Text,
   letters: Letters,
@@ -97,10 +97,58 @@ test "a labeled number is spotted, whatever is around it" (
   after: Text,
 ) {
   for label in ["MRN", "Hospital number", "NHS no.", "patient ID", "Medical Record Number", "CHI"] {
-    for gap in [" ", ": ", "#", " - ", "\t"] {
-      expect not is_fit_to_save(
-        "{before} {label}{gap}{"RXHq".first_bytes(letters)}{number} {after}"
-      )
+    for gap in gaps {
+      // A label only goes with the next line if it starts its own, or has a colon.
+      lead = if gap == "\n" { "\n" } else { " " }
+      for spelling in [Text(label), label.replace(" ", "")] {
+        expect not is_fit_to_save(
+          "{before}{lead}{spelling}{gap}{"RXHq".first_bytes(letters)}{number} {after}"
+        )
+      }
+    }
+  }
+}
+
+type Day = Int where 1 <= it <= 31
+type Month = Int where 1 <= it <= 12
+type Year = Int where 1_900 <= it <= 2_099
+
+fn ways_to_write(day: Day, month: Month, year: Year) -> List<Text> {
+  all = "January February March April May June July August September October November December"
+  name = all.words().list()[month - 1]
+  (short, yy) = (name.first_bytes(3), (year % 100).zero_pad(2))
+  nth = match day {
+    1 | 21 | 31 => "{day}st"
+    2 | 22 => "{day}nd"
+    3 | 23 => "{day}rd"
+    else => "{day}th"
+  }
+
+  [
+    "{day}/{month}/{yy}",
+    "{month}.{day}.{year}",
+    "{year}-{month.zero_pad(2)}-{day.zero_pad(2)}",
+    "{day} {short} {yy}",
+    "{day}-{short.upper_ascii()}-{yy}",
+    "{day}{short}{yy}",
+    "{name} {day}, '{yy}",
+    "{name} the {nth}, {year}",
+    "the {nth} of {name} {year}",
+    "Friday {nth} {name} {year}",
+    "Tue, {day} {short} {year}",
+  ]
+}
+
+test "a labeled date of birth is spotted, however it's written" (
+  day: Day,
+  month: Month,
+  year: Year,
+) {
+  for label in ["DOB", "D.O.B.", "DateOfBirth", "Birth date", "Born on", "DOB (DD/MM/YYYY)"] {
+    for gap in gaps {
+      for date in ways_to_write(day, month, year) {
+        expect not is_fit_to_save("J Smith\n{label}{gap}{date}, ward 4")
+      }
     }
   }
 }
