@@ -52,23 +52,97 @@ fn starts_with_identifier(text: Str) -> Bool {
 
 fn digit_count(word: Str) -> Int { word.bytes.count(byte => byte.is_digit()) }
 
-// This also spots a number that has letters in it, as in "MRN: AB123456", or whose label is
-// repeated, as in "MRN: MRN4410298".
+// ## The stricter test
+
+const spaced_labels: List<Text> = (
+  labels + ["m r n", "birth date", "nhs number", "nhs no", "medical record number"]
+).map(label => Text(label))
+
+// A form may leave out the spaces, as in "PatientID".
+const form_labels: List<Text> = spaced_labels + spaced_labels.map(label => label.replace(" ", ""))
+
+const month_names: [Str] = [
+  "january", "february", "march", "april", "may", "june", "july", "august", "september", "october",
+  "november", "december",
+]
+
+const weekdays: [Str] = [
+  "monday", "tuesday", "wednesday", "thursday", "friday", "saturday", "sunday",
+]
+
+// These come from "the 3rd of March", and from a form's "(DD/MM/YYYY)".
+const date_fillers: [Str] = ["the", "of", "st", "nd", "rd", "th", "dd", "mm", "yy", "yyyy"]
+
+// This also spots a number that has letters in it, as in "MRN: AB123456", a label that's repeated,
+// as in "MRN: MRN4410298", a date in words, and a value that's on the line below its label.
 pub fn is_fit_to_save(text: Str) -> Bool {
   claim if result { not names_a_patient(text) }
 
+  joined = with_values_joined(text)
   not names_a_patient(text)
-    and not has_labeled_number(text)
-    and not has_labeled_number(without_prefixes(text))
+    and not has_labeled_value(joined)
+    and not has_labeled_value(without_prefixes(joined))
+}
+
+fn has_labeled_value(text: Str) -> Bool {
+  text.lines().filter(line => digit_count(line) > 0).any(line => {
+    words = plain_words(line)
+    form_labels.any(label => {
+      split_at(words, label)[1..].any(it => starts_with_identifier(it) or starts_with_date(it))
+    })
+  })
 }
 
 // Each space is doubled, so that two labels in a row both have one on each side.
-fn has_labeled_number(text: Str) -> Bool {
-  text.lines().any(line => {
-    words = plain_words(line).replace(" ", "  ")
-    labels.any(label => {
-      words.split_text(" {label.replace(" ", "  ")} ").list()[1..].any(starts_with_identifier)
-    })
+fn split_at(plain: Str, label: Str) -> List<Text> {
+  if not plain.contains(label) { return [Text(plain)] }
+  plain.replace(" ", "  ").split_text(" {label.replace(" ", "  ")} ").list().map(it => Text(it))
+}
+
+// A date has three parts. The last is a number, and so is at least one of the others.
+fn starts_with_date(plain: Str) -> Bool {
+  [first, second, last, ..] =
+    plain.words().list().filter(word => not is_filler(word)) else return false
+
+  digit_count(last) >= 2
+    and digit_count(first) + digit_count(second) > 0
+    and [first, second].all(word => digit_count(word) > 0 or is_one_of(month_names, word))
+}
+
+fn is_filler(word: Str) -> Bool {
+  fillers.has(word) or date_fillers.has(word) or is_one_of(weekdays, word)
+}
+
+// A name may be cut short, as in "sep" or "sept".
+fn is_one_of(names: [Str], word: Str) -> Bool {
+  word.size >= 3 and names.any(name => name.starts_with(word))
+}
+
+// A table that's pasted has each value below its label, so this puts them on one line.
+fn with_values_joined(text: Str) -> Text {
+  lines = text.lines().filter(line => not line.is_blank())
+  var joined = ""
+  for at, line in lines {
+    is_value = at > 0 and begins_with_value(line) and is_field_label(lines[at - 1])
+    joined.add(if is_value { " {line}" } else { "\n{line}" })
+  }
+
+  joined
+}
+
+fn begins_with_value(line: Str) -> Bool {
+  line.words().list().first() is some(word)
+    and (digit_count(word) > 0 or starts_with_date(plain_words(line)))
+}
+
+// Whether the line is just a label, or ends in a label and a colon. A step that only happens to end
+// in one, such as "Write down the DOB", is neither.
+fn is_field_label(line: Str) -> Bool {
+  words = plain_words(line)
+  form_labels.any(label => {
+    split_at(words, label) is [before, .., after]
+      and after.words().all(is_filler)
+      and (before.is_blank() or line.trim().ends_with(":"))
   })
 }
 

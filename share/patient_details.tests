@@ -64,6 +64,7 @@ test "a date of birth in words, or details that are pasted from a form, aren't s
       "Name\nJ Smith\nMRN\n4410298",
       "PatientID: 4410298",
       "M.R.N. 4410298",
+      "MRN MRN:\n4410298",
     )
   )
 }
@@ -79,6 +80,7 @@ test "a phone number that directly follows a label is refused, until it's reword
   (refused, reworded) = each(
     ("Call the main hospital number 020 7946 0000", "Call the switchboard on 020 7946 0000"),
     ("Ring NHS 111 or 999", "Ring 999 or NHS 111"),
+    ("Note the MRN, a porter on 2222 will come", "Note the MRN, then ring a porter on 2222"),
   )
 
   expect not is_fit_to_save(refused) and is_fit_to_save(reworded)
