@@ -120,3 +120,12 @@ test "a task that nobody has checked for a year says so, on the screen and on pa
     expect tab.texts(css(".upkeep p"))[..2] == ["Up to date", "Checked by eve on Mar 2, 2028."]
   })
 }
+
+test "a task's own screen and the paper copy say what to do when no workaround is left" {
+  play(() => {
+    tab = with_example().open_tab("/")
+    tab.click("Elevators")
+    tab.click(each("Move a bed between floors", "Paper copy"))
+    expect tab.screen().contains("the person in charge of your area")
+  })
+}
