@@ -103,6 +103,7 @@ fn check_screens(hospital: Hospital) {
 
     binder.visit("/tasks/{task_ids[t]}")
     expect binder.texts(css(".steps")) == possible.map(at => "Steps {at}")
+    expect binder.screen().contains("person in charge") == possible.is_empty()
     expect binder.texts(css("summary")) == hospital.fatal_to(workarounds)
     binder.click("Edit")
     expect binder.texts(css("summary")) == hospital.fatal_to(workarounds)
