@@ -45,6 +45,9 @@ view TaskPage(contents: Binder, task: Task, may_edit: Bool) {
     if @ruled_out > 0 {
       <div class="alert warning row">
         <p>"Your ticks rule out {@ruled_out.with_noun("workaround", "workarounds")} here."</p>
+        if @ruled_out == task.details.workarounds.size {
+          <strong>"None is left, so tell the person in charge of your area."</strong>
+        }
         <button class="small end" on.click={ticks.clear()}>"Clear ticks"</button>
       </div>
     }
