@@ -1,9 +1,11 @@
 // The list of systems, and each system's own screen.
 import test_tabs { BrowserTab, css }
 import server/scenarios { wait }
+import ./account { signed_in }
 import ./example { with_example }
 import ./main { play }
 import ./people { invited }
+import ./systems { add_system }
 import ./task_forms { pick }
 
 with scenarios, test_tabs
@@ -102,5 +104,13 @@ test "the map draws every link, and marks what goes down with the system that's 
     expect tab.texts(css(".box"))
       == ["Essential power", "Hospital network", "Desk phones", "Pagers"]
     expect tab.texts(css(".box.down")) == ["Desk phones", "Pagers"]
+  })
+}
+
+test "the map shortens a long name by its letters, in any alphabet" {
+  play(() => {
+    admin = signed_in("admin")
+    _ = add_system(admin, "Лабораторная система корпуса А")
+    expect admin.open_tab("/systems").texts(css(".box")) == ["Лабораторная система к…"]
   })
 }
