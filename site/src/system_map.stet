@@ -90,5 +90,5 @@ view Box(place: Place, is_failed: Bool, is_down: Bool, on.point: Bool) {
 }
 
 fn shortened(name: Str) -> Text {
-  if name.char_count() <= longest_label { name } else { "{name.first_bytes(longest_label - 1)}…" }
+  if name.char_count() <= longest_label { name } else { "{name.first_chars(longest_label - 1)}…" }
 }
