@@ -1,7 +1,12 @@
 # Notes
 
 ## Open questions
-- **How far should "no patient information" go?** No program can tell a patient's name from a porter's. The binder has no field for a patient, warns whoever is writing, and refuses text that looks like a record number or a date of birth. The rest is up to its editors. It also refuses a phone number that directly follows a label, as in "hospital number 020 7946 0000". We left that, since it could as well be a patient's, and the editor can reword it.
+- **How far should "no patient information" go?** No program can tell a patient's name from a porter's. The binder has no field for a patient, warns whoever is writing, and refuses text that looks like a record number or a date of birth. The rest is up to its editors. README.md lists what gets through and what's wrongly refused. Catching "MRN AB 123456" would also refuse "Call NHS PALS 0800 123456", and letting in "hospital number 020 7946 0000" could let in a patient's. Which labels does your hospital use? Text that was saved before the screen could spot it stays until it's edited. The alternative is to hide it, which could take a workaround off the screen in an outage.
+- **Should the binder open with no server?** One that's open goes on working, but a reload or a new tab needs the server, so the paper copy is the fallback. The alternative is to store the binder on each device, where someone who has been disabled could still read it.
+- **May a session end in the middle of an outage?** It ends 30 days after signing in, or when its account signs in on a 21st browser, which a shared ward account could reach. That hides the binder until they sign in again. If they reload first, their ticks are erased, and every task is back at its first choice. The alternatives are longer sessions, or leaving ticks and drafts on a shared computer.
+- **Should an editor have to say that a workaround needs no system?** Picking none is taken to mean that. So if they forget, it's offered in every outage, and the review passes its task. The alternative is a box that they have to tick.
+- **Should a real hospital be able to load the example?** Its tasks are labeled, but its systems and their links aren't, and real workarounds that use them get made-up answers. It can only be removed one item at a time.
+- **Should the binder's size be limited?** We assumed that everyone who is invited means well. An editor can add any number of tasks, which every reader downloads, and anyone who is signed in can keep a core busy for half a second with each oversized request.
 - **May anyone sign up?** The review lists the hospital's weakest points, so we assumed not. An admin invites each person.
 - **Does a system fail if any one thing that it relies on fails?** We assumed so, since that never offers too much. To record a pair that back each other up, such as mains power and a generator, list them as one system.
 
@@ -28,16 +33,18 @@
 
 ## Other rules that a user would notice
 - Ticks belong to one account in one browser. Its tabs share them, and they last until they're cleared, that person signs out, or someone else signs in there. A session that has ended can lose them too. People who share an account and a browser share their ticks.
+- The age that's shown beside the ticks is that of the oldest one that still counts.
+- While the server can't be reached, an open binder says that it's out of date, and goes on using what it last had. A save that's waiting doesn't stop its links from working, though a dialog can't be closed in the first 30 seconds of its save.
 - A workaround that the ticks rule out is shown struck through, with the reason and without its steps. The review, the task editor and the paper copy ignore ticks.
 - When no workaround is left, the reader is told to go to the person in charge of their area. An editor can't word that, since it might then need a system that nobody has recorded.
 - A task has from 1 to 20 workarounds, and stays in the department that it was added to.
 - Systems may rely on each other in a circle, and then they fail together. None may rely on itself.
 - No two systems, no two departments and no two tasks of one department have the same name, ignoring case.
-- Saving a task, or pressing Still correct, marks it as checked by that editor. After 365 days it's labeled as due for a check, and is still offered. Still correct is disabled while the editor's ticks hide any of its steps.
+- Saving a task, or pressing Still correct, marks it as checked by that editor. After 365 days its own screen and the list of tasks label it as due for a check, and it's still offered. Still correct is disabled while the editor's ticks hide any of its steps.
 - Earlier versions of a task can't be seen or brought back.
 - A department can only be removed once it has no tasks.
 - A change of role is refused if another admin has changed that role since it was shown.
 - Inviting someone again before they've accepted sends a new link. It's refused unless the name and role are the ones that they have.
 - Disabling someone, or withdrawing their invitation, takes them off every department. A disabled person can't be made an editor, and enabling them doesn't put them back.
 - The example only loads into a binder that has no systems and no departments. It makes that admin an editor of its departments, and each of its tasks is labeled Example until an editor saves or confirms it.
-- An unsaved task is kept on its editor's device until they save it, cancel or sign out.
+- An unsaved task is kept on its editor's device until they save it, cancel or sign out. A session that has ended can lose it too. A system that was typed but not picked isn't kept with it.
