@@ -78,19 +78,22 @@ const date_fillers: [Str] = ["the", "of", "st", "nd", "rd", "th", "dd", "mm", "y
 pub fn is_fit_to_save(text: Str) -> Bool {
   claim if result { not names_a_patient(text) }
 
-  joined = with_values_joined(text)
-  not names_a_patient(text)
-    and not has_labeled_value(joined)
-    and not has_labeled_value(without_prefixes(joined))
+  not names_a_patient(text) and not has_labeled_value(text)
 }
 
 fn has_labeled_value(text: Str) -> Bool {
-  text.lines().filter(line => digit_count(line) > 0).any(line => {
+  joined = with_values_joined(text)
+  both_ways = "{joined}\n{without_prefixes(joined)}"
+  for line in both_ways.lines() {
+    if digit_count(line) == 0 { continue }
     words = plain_words(line)
-    form_labels.any(label => {
-      split_at(words, label)[1..].any(it => starts_with_identifier(it) or starts_with_date(it))
-    })
-  })
+    for label in form_labels {
+      after_label = split_at(words, label)[1..]
+      if after_label.any(it => starts_with_identifier(it) or starts_with_date(it)) { return true }
+    }
+  }
+
+  false
 }
 
 // Each space is doubled, so that two labels in a row both have one on each side.
