@@ -1,14 +1,10 @@
 # Notes
 
 ## Open questions
-- **How far should "no patient information" go?** No program can tell a patient's name from a porter's. The binder has no field for a patient, warns whoever is writing, and refuses text that looks like a record number or a date of birth. The rest is up to its editors. README.md lists what gets through and what's wrongly refused. Catching "MRN AB 123456" would also refuse "Call NHS PALS 0800 123456", and letting in "hospital number 020 7946 0000" could let in a patient's. Which labels does your hospital use? Text that was saved before the screen could spot it stays until it's edited. The alternative is to hide it, which could take a workaround off the screen in an outage.
 - **Should the binder open with no server?** One that's open goes on working, but a reload or a new tab needs the server, so the paper copy is the fallback. The alternative is to store the binder on each device, where someone who has been disabled could still read it.
 - **May a session end in the middle of an outage?** It ends 30 days after signing in, or when its account signs in on a 21st browser, which a shared ward account could reach. That hides the binder until they sign in again. If they reload first, their ticks are erased, and every task is back at its first choice. The alternatives are longer sessions, or leaving ticks and drafts on a shared computer.
 - **Should an editor have to say that a workaround needs no system?** Picking none is taken to mean that. So if they forget, it's offered in every outage, and the review passes its task. The alternative is a box that they have to tick.
 - **Should a real hospital be able to load the example?** Its tasks are labeled, but its systems and their links aren't, and real workarounds that use them get made-up answers. It can only be removed one item at a time.
-- **Should the binder's size be limited?** We assumed that everyone who is invited means well. An editor can add any number of tasks, which every reader downloads, and anyone who is signed in can keep a core busy for half a second with each oversized request.
-- **May anyone sign up?** The review lists the hospital's weakest points, so we assumed not. An admin invites each person.
-- **Does a system fail if any one thing that it relies on fails?** We assumed so, since that never offers too much. To record a pair that back each other up, such as mains power and a generator, list them as one system.
 
 ## Rules that must always hold
 1. A workaround is never offered if it needs a system that is down, directly or through any number of other systems.
@@ -19,7 +15,7 @@
 6. Only technical staff and admins change the systems, and what each relies on.
 7. Only admins manage people and departments, and choose the editors.
 8. A system can't be removed while a workaround needs it or another system relies on it, so nothing is made to look safer than it is.
-9. The binder holds no patient information. See the first question for how far that is enforced.
+9. The binder holds no patient information, as far as its screen and its warning can see to that. README.md has their limits.
 10. Nobody reads the binder without signing in, and only admins see email addresses.
 11. Nobody overwrites, removes or vouches for a change that they haven't seen.
 
@@ -30,6 +26,14 @@
 | Editor, who is anyone that a department lists | Also add, change, confirm and remove that department's tasks |
 | Technical staff | Also add, change and remove systems |
 | Admin | Also do what technical staff do, invite and disable people, give roles, manage departments, and load the example |
+
+## Settled by the owner
+- The screen for patient details, its labels and the warning to editors are enough. Text that's already saved stays visible.
+- A session ends 30 days after signing in, or when its account signs in on a 21st browser.
+- Nobody may sign up, so an admin invites each person. The binder's size therefore needs no limit.
+- A system fails if any one that it relies on fails. To record a pair that back each other up, such as mains power and a generator, list them as one system.
+- Inviting someone again before they've accepted sends a new link. It's refused unless the name and role are the ones that they have.
+- Enabling someone doesn't check what the admin saw, in spite of rule 11, and doesn't put them back on their departments.
 
 ## Other rules that a user would notice
 - Ticks belong to one account in one browser. Its tabs share them, and they last until they're cleared, that person signs out, or someone else signs in there. A session that has ended can lose them too. People who share an account and a browser share their ticks.
@@ -44,7 +48,6 @@
 - Earlier versions of a task can't be seen or brought back.
 - A department can only be removed once it has no tasks.
 - A change of role is refused if another admin has changed that role since it was shown.
-- Inviting someone again before they've accepted sends a new link. It's refused unless the name and role are the ones that they have.
-- Disabling someone, or withdrawing their invitation, takes them off every department. A disabled person can't be made an editor, and enabling them doesn't put them back.
+- Disabling someone, or withdrawing their invitation, takes them off every department. A disabled person can't be made an editor.
 - The example only loads into a binder that has no systems and no departments. It makes that admin an editor of its departments, and each of its tasks is labeled Example until an editor saves or confirms it.
 - An unsaved task is kept on its editor's device until they save it, cancel or sign out. A session that has ended can lose it too. A system that was typed but not picked isn't kept with it.
