@@ -1,4 +1,5 @@
 // A workaround only needs no system if its editor says so.
+import random
 import test_tabs { BrowserTab, css }
 import server/scenarios { TestClient, wait }
 import ./account { signed_in }
@@ -11,6 +12,7 @@ import ./task_forms { pick }
 with scenarios, test_tabs
 
 const neither = "Pick the systems that it needs, or tick “Needs no system”."
+const both = "Take its systems off, or untick “Needs no system”."
 
 // Returns the editor of a binder that has two unlinked systems.
 fn set_up() -> TestClient {
@@ -65,5 +67,98 @@ test "a draft whose system was only half typed isn't saved after a reload" {
     pick(tab, "Systems it needs for choice 1", "Pagers")
     tab.click("Add task")
     expect tab.texts(css("h3")) == ["Bleep them"] and tab.texts(css(".needs")) == ["Needs Pagers"]
+  })
+}
+
+fn box(choice: Int) -> Text { "Needs no system for choice {choice}" }
+
+fn move_up(tab: BrowserTab, choice: Int) {
+  tab.press_in(css("li:nth-child({choice}) .sortable-handle"), "space")
+  for key in ["up", "space"] { tab.press(key) }
+}
+
+// What an editor has said about one workaround.
+data Said { title: Text, system: Text? = none, is_ticked: Bool = false }
+
+fn Said.problems(self) -> List<Text> {
+  match (@system, @is_ticked) {
+    (none, false) => [neither]
+    (some(_), true) => [both]
+    else => []
+  }
+}
+
+type Step = add | remove | move | change_system | change_box | half_type_and_reload
+
+fn take_step(tab: BrowserTab, step: Step, at: Int, title: Text, edit said: List<Said>) {
+  picker = "Systems it needs for choice {at + 1}"
+  match step {
+    :add => {
+      said.push(Said { title })
+      tab.click("Add a workaround")
+      tab.type("What to do for choice {said.size}", title)
+    }
+    :remove => if said.size > 1 {
+      _ = said.remove(at)
+      tab.click("Remove choice {at + 1}")
+    }
+    :move => if at > 0 {
+      said.swap(at - 1, at)
+      move_up(tab, at + 1)
+    }
+    :change_system => if said[at].system.take() is some(name) {
+      tab.click(css("li:nth-child({at + 1}) [aria-label='Remove: {name}']"))
+    } else {
+      said[at].system = "Pagers"
+      pick(tab, picker, "Pagers")
+      tab.press("escape")
+    }
+    :change_box => {
+      said[at].is_ticked = not said[at].is_ticked
+      tab.click(box(at + 1))
+    }
+    :half_type_and_reload => {
+      tab.type(picker, "Tel")
+      wait(2s)
+      tab.reload()
+    }
+  }
+
+  wait(1s)
+}
+
+// The editor tries to save after every step, and goes on editing if that works.
+test "however a task is edited, it's saved exactly when each choice has a system or the tick" {
+  set_time_limit(3m)
+  var rng = random.new(u32(each(0..6)))
+  play(() => {
+    eve = set_up()
+    tab = begin_task(eve, "Reach a porter", "First way")
+    var said: List<Said> = [Said { title: "First way" }], saved = List<Said>()
+    var steps = Step.all[..] + [:change_system, :change_box] + Step.all
+    rng.shuffle(edit steps)
+    for n, step in steps {
+      // Half of the steps go to a choice that's wrong, or else hardly any save would work.
+      wrong = said.find_where(it => not it.problems().is_empty())
+      at = if wrong is some(found) and rng.below(2) == 0 { found } else { rng.below(said.size) }
+      take_step(tab, step, at, "Way {n}", edit said)
+      tab.click(if saved.is_empty() { "Add task" } else { "Save" })
+      if said.all(it => it.problems().is_empty()) {
+        saved = said
+        tab.click("Edit")
+      } else {
+        for i, it in said { expect problems_at(tab, i + 1) == it.problems() }
+      }
+
+      in_binder = all_tasks(eve).flat_map(it => it.details.workarounds)
+      expect in_binder.map(it => (Text(it.title), it.needs.is_empty()))
+        == saved.map(it => (it.title, it.is_ticked))
+
+      for i, it in said {
+        expect tab.is_checked(box(i + 1)) == it.is_ticked
+        expect verdict(tab).any(line => line.contains("choice {i + 1}"))
+          == (it.problems() == [neither])
+      }
+    }
   })
 }
