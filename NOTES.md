@@ -3,7 +3,6 @@
 ## Open questions
 - **Should the binder open with no server?** One that's open goes on working, but a reload or a new tab needs the server, so the paper copy is the fallback. The alternative is to store the binder on each device, where someone who has been disabled could still read it.
 - **May a session end in the middle of an outage?** It ends 30 days after signing in, or when its account signs in on a 21st browser, which a shared ward account could reach. That hides the binder until they sign in again. If they reload first, their ticks are erased, and every task is back at its first choice. The alternatives are longer sessions, or leaving ticks and drafts on a shared computer.
-- **Should an editor have to say that a workaround needs no system?** Picking none is taken to mean that. So if they forget, it's offered in every outage, and the review passes its task. The alternative is a box that they have to tick.
 - **Should a real hospital be able to load the example?** Its tasks are labeled, but its systems and their links aren't, and real workarounds that use them get made-up answers. It can only be removed one item at a time.
 
 ## Rules that must always hold
@@ -18,6 +17,7 @@
 9. The binder holds no patient information, as far as its screen and its warning can see to that. README.md has their limits.
 10. Nobody reads the binder without signing in, and only admins see email addresses.
 11. Nobody overwrites, removes or vouches for a change that they haven't seen.
+12. The form never saves a workaround as needing no system unless its editor says so, or it was already saved that way.
 
 ## Who may do what
 | Person | May |
@@ -42,6 +42,7 @@
 - A workaround that the ticks rule out is shown struck through, with the reason and without its steps. The review, the task editor and the paper copy ignore ticks.
 - When no workaround is left, the reader is told to go to the person in charge of their area. An editor can't word that, since it might then need a system that nobody has recorded.
 - A task has from 1 to 20 workarounds, and stays in the department that it was added to.
+- A task is only saved if each workaround has either some systems or a tick in Needs no system, and never both. Neither changes the other, and until a choice has one, the form's Weak points names that choice. A workaround that's saved with no systems counts as ticked.
 - Systems may rely on each other in a circle, and then they fail together. None may rely on itself.
 - No two systems, no two departments and no two tasks of one department have the same name, ignoring case.
 - Saving a task, or pressing Still correct, marks it as checked by that editor. After 365 days its own screen and the list of tasks label it as due for a check, and it's still offered. Still correct is disabled while the editor's ticks hide any of its steps.

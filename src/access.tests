@@ -4,6 +4,7 @@ import server/scenarios { TestClient, anonymous }
 import server/two_worlds
 import ../share/model { SystemDetails }
 import ../share/wording { Name, Title }
+import ../share/written_task { WrittenTask }
 import ./account { joined, signed_in }
 import ./departments { add_department, set_editors }
 import ./main { play }
@@ -20,6 +21,7 @@ test "each route refuses those who may not use it" with scenarios {
     :shared("/_calls/account/join"),
     :shared("/_calls/reset/*"),
     :shared("/_calls/binder/contents"),
+    :shared_input("/_calls/routine_tasks/*", "needs"),  // Any workaround may need any system.
   ])
 }
 
@@ -39,8 +41,7 @@ test "only an admin can tell what someone's email address is" with scenarios {
 
     // The binder names a department's editors, which is the likeliest place for an address to show.
     ann = admin.send(Server.people.list()).first_where(it => it.name == "Ann") else never
-    write_tasks(eve, add_department("Wards", [ann.id, eve_id]), "eve")
-    record_systems(bo, "bo")
+    write_tasks(eve, add_department("Wards", [ann.id, eve_id]), record_systems(bo, "bo"), "eve")
     for outsider in [bo, eve] {
       expect outsider.send(Server.example.load()) fails e and e.kind is :forbidden
     }
@@ -66,9 +67,9 @@ fn set_up_users(name: Str) -> Customer {
   (leaver, leaver_id) = invited("left-{name}", :admin)
   admin.send(Server.people.set_disabled(leaver_id, true))
   technician = invited("technician-{name}", :technician).0
-  record_systems(technician, name)
+  system_id = record_systems(technician, name)
   (editor, editor_id) = invited("editor-{name}")
-  write_tasks(editor, appoint_editor(editor_id, name), name)
+  write_tasks(editor, appoint_editor(editor_id, name), system_id, name)
   change_roles(admin, invited("promoted-{name}").1)
   Customer {
     people: [copy editor, copy reader],
@@ -87,11 +88,12 @@ fn set_up_users(name: Str) -> Customer {
 }
 
 // The test copies requests that have worked, so these functions send some.
-fn record_systems(technician: TestClient, name: Str) {
+fn record_systems(technician: TestClient, name: Str) -> Text {
   details = system_details(unique_name("Power", name))
   id = technician.send(Server.systems.add(details))
   change = Edit.of(details, SystemDetails { ..details, note: "Mains" })
   _ = technician.send(Server.systems.update(id, change))
+  id
 }
 
 // This ends where it began, so that its first request would work again.
@@ -111,11 +113,13 @@ fn appoint_editor(editor_id: Text, name: Str) -> Text {
   id
 }
 
-fn write_tasks(editor: TestClient, department_id: Text, name: Str) {
+fn write_tasks(editor: TestClient, department_id: Text, system_id: Text, name: Str) {
   for what in ["Linen", "Meals"] {
-    details = task_details(Title.of("{what} {name}") else panic("that's short"))
-    id = editor.send(Server.routine_tasks.add(department_id, details))
-    _ = editor.send(Server.routine_tasks.update(id, Edit.of(details, details)))
+    needs: List<Text> = if what == "Linen" { [] } else { [system_id] }
+    details = task_details(Title.of("{what} {name}") else panic("that's short"), needs)
+    written = WrittenTask(details)
+    id = editor.send(Server.routine_tasks.add(department_id, written))
+    _ = editor.send(Server.routine_tasks.update(id, Edit.of(written, written)))
     seen = Seen.of(SeenTask { id, details })
     editor.send(Server.routine_tasks.confirm(seen))
     if what == "Linen" { editor.send(Server.routine_tasks.remove(seen)) }

@@ -2,10 +2,11 @@ import test_tabs
 import server/scenarios { anonymous }
 import ../share/model { TaskDetails, Workaround, Workarounds }
 import ../share/wording { Name, Title }
+import ../share/written_task { WrittenTask }
 import ./account { joined, signed_in }
 import ./departments { add_department, editor_of }
 import ./main { play }
-import ./routine_tasks { task_details }
+import ./routine_tasks { as_written }
 import ./systems { add_system }
 
 test "a new binder is empty, and nobody reads it without signing in" with scenarios, test_tabs {
@@ -27,8 +28,12 @@ test "the binder is in order of name, whatever the case, and workarounds keep th
       Workaround { id: "c", title: "Ask" },
       Workaround { id: "a", title: "Ring", needs: [lifts] },
     ]
-    _ = eve.send(Server.routine_tasks.add(wards, TaskDetails { title: "Order tea", workarounds }))
-    _ = eve.send(Server.routine_tasks.add(wards, task_details("move a bed")))
+    _ = eve.send(Server.routine_tasks.add(wards, WrittenTask(TaskDetails {
+      title: "Order tea",
+      workarounds,
+    })))
+
+    _ = eve.send(Server.routine_tasks.add(wards, as_written("move a bed")))
 
     contents = eve.send(Server.binder.contents())
     expect contents.systems.map(it => Text(it.details.name)) == ["Fax", "lifts", "Power"]
@@ -45,7 +50,7 @@ test "a name with the longest key isn't left out of the binder" with scenarios {
     (name, title) = (Name.of("ﷺ".repeat(60)) else never, Title.of("ﷺ".repeat(120)) else never)
     (eve, department) = editor_of(name, "eve")
     _ = add_system(signed_in("admin"), name)
-    _ = eve.send(Server.routine_tasks.add(department, task_details(title)))
+    _ = eve.send(Server.routine_tasks.add(department, as_written(title)))
     contents = eve.send(Server.binder.contents())
     expect (contents.systems.size, contents.departments.size, contents.tasks.size) == (1, 1, 1)
   })

@@ -5,7 +5,7 @@ import ./account { signed_in }
 import ./binder
 import ./main { play }
 import ./people { invited }
-import ./routine_tasks { task_details }
+import ./routine_tasks { as_written }
 
 with scenarios
 
@@ -100,7 +100,7 @@ test "withdrawing an invitation takes that person off every department" {
 test "someone who has left is no longer named as an editor, and their department's tasks stay" {
   play(() => {
     (admin, (eve, wards)) = (signed_in("admin"), editor_of("Wards", "eve"))
-    _ = eve.send(Server.routine_tasks.add(wards, task_details("Order linen")))
+    _ = eve.send(Server.routine_tasks.add(wards, as_written("Order linen")))
     admin.send(Server.people.set_disabled(department_named("Wards").details.editors[0], true))
     contents = admin.send(Server.binder.contents())
     expect contents.departments[0].editor_names.is_empty() and contents.tasks.size == 1

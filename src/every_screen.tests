@@ -6,6 +6,7 @@ import test_tabs { BrowserTab, css }
 import server/scenarios { TestClient }
 import ../share/model { TaskDetails, Workaround, WorkaroundId, Workarounds }
 import ../share/wording { Name, Steps, Title }
+import ../share/written_task { WrittenTask }
 import ./account { signed_in }
 import ./departments { editor_of }
 import ./main { play }
@@ -73,7 +74,7 @@ fn save(hospital: Hospital) -> (TestClient, List<Text>) {
     })
 
     details = TaskDetails { title: task_titles[t], workarounds: Workarounds.of(listed) else never }
-    eve.send(Server.routine_tasks.add(wards, details))
+    eve.send(Server.routine_tasks.add(wards, WrittenTask(details)))
   })
 
   (eve, task_ids)

@@ -111,6 +111,7 @@ fn try_to(tab: BrowserTab, save: Save) {
   match save {
     :add_task => {
       tab.type("Department", "Imaging")
+      tab.click("Needs no system for choice 1")
       fill_in(tab, ["Task", "What to do for choice 1"], "Add task")
     }
     :edit_task => fill_in(tab, ["Task"], "Save")

@@ -60,6 +60,7 @@ test "an editor closes a gap from the review" {
     tab.click("Edit Print specimen labels")
     tab.click("Add a workaround")
     tab.type("What to do for choice 3", "Write the labels by hand")
+    tab.click("Needs no system for choice 3")
     tab.click("Save")
     tab.click("Review")
     expect tab.texts(css(".stats dd")) == ["3", "7", "3"]

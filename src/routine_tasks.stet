@@ -3,6 +3,7 @@ import calls { Edit, Seen }
 import server/backend { Tx }
 import ../share/model { TaskDetails }
 import ../share/wording { patient_warning }
+import ../share/written_task { WrittenTask, says_the_same }
 import ./access
 import ./state { Checked, SavedTask, State }
 import ./systems
@@ -14,20 +15,20 @@ export mutation add(
   edit db: State,
   edit tx: Tx,
   department_id: Text,
-  details: TaskDetails,
+  written: WrittenTask,
 ) -> Text {
   run in background
 
   claim if succeeds {
     db.tasks.row(result) is some(task)
       and task.department_id == department_id
-      and task.details == details
+      and says_the_same(written, task.details)
       and db.tasks.differs_only_at(old db.tasks, result)
   }
 
   access.check_edits(db, tx, department_id)
   id = tx.new_id()
-  task = row_to_save(db, tx, id, department_id, details)
+  task = row_to_save(db, tx, id, department_id, written)
   db.tasks.insert(id, task)
   id
 }
@@ -36,22 +37,24 @@ export mutation update(
   edit db: State,
   edit tx: Tx,
   id: Text,
-  change: Edit<TaskDetails>,
-) -> TaskDetails {
+  change: Edit<WrittenTask>,
+) -> WrittenTask {
   run in background
 
   // `over` gives what was typed, and fails unless it's handed the version that the editor saw.
   claim if succeeds {
-    (old db.tasks).row(id) is some(was) and db.tasks.row(id)?.details == change.over(was.details)
+    (old db.tasks).row(id) is some(was)
+      and db.tasks.row(id) is some(task)
+      and says_the_same(change.over(WrittenTask(was.details)), task.details)
   }
 
   claim db.tasks.differs_only_at(old db.tasks, id)
 
   saved = access.task_to_change(db, tx, id)
-  details = change.over(saved.details)
-  task = row_to_save(db, tx, id, saved.department_id, details)
+  written = change.over(WrittenTask(saved.details))
+  task = row_to_save(db, tx, id, saved.department_id, written)
   db.tasks.put(id, task)
-  details
+  written
 }
 
 // Records that the task is still right as it stands.
@@ -93,7 +96,8 @@ fn unchanged_task(db: State, tx: Tx, seen: Seen<SeenTask>) -> SavedTask {
 }
 
 // Returns the row to save, or fails with what's wrong. Saving a task counts as checking it.
-fn row_to_save(db: State, tx: Tx, id: Str, department_id: Text, details: TaskDetails) -> SavedTask {
+fn row_to_save(db: State, tx: Tx, id: Str, department_id: Text, written: WrittenTask) -> SavedTask {
+  details = written.details() else fail calls.invalid("List from 1 to 20 workarounds.")
   if not details.is_fit_to_save() { fail calls.invalid(patient_warning) }
   task = SavedTask { department_id, details, checked: checked_now(tx) }
   if db.tasks.find(it => it.title, task.title_key()) is some((other_id, _)) and other_id != id {

@@ -17,6 +17,10 @@ pub fn task_details(title: Title, needs: List<Text> = []) -> TaskDetails {
   TaskDetails { title, workarounds: [Workaround { id: "1", title: "Walk there", needs }] }
 }
 
+pub fn as_written(title: Title, needs: List<Text> = []) -> WrittenTask {
+  WrittenTask(task_details(title, needs))
+}
+
 pub fn all_tasks(someone: TestClient) -> List<Task> { someone.send(Server.binder.contents()).tasks }
 
 pub fn task_named(someone: TestClient, title: Str) -> Task {
@@ -30,9 +34,9 @@ pub fn as_seen(task: Task) -> Seen<SeenTask> {
 test "an editor adds, changes and removes their department's task" {
   play(() => {
     ((eve, wards), (rae, _)) = (editor_of("Wards", "eve"), invited("rae"))
-    id = eve.send(Server.routine_tasks.add(wards, task_details("Order linen")))
+    id = eve.send(Server.routine_tasks.add(wards, as_written("Order linen")))
     expect task_named(rae, "Order linen").department_id == wards
-    change = Edit.of(task_details("Order linen"), task_details("Order sheets"))
+    change = Edit.of(as_written("Order linen"), as_written("Order sheets"))
     _ = eve.send(Server.routine_tasks.update(id, change))
     eve.send(Server.routine_tasks.remove(as_seen(task_named(rae, "Order sheets"))))
     expect all_tasks(rae).is_empty()
@@ -44,15 +48,18 @@ test "an editor adds, changes and removes their department's task" {
 test "nobody else changes a department's tasks, not even an admin or a former editor" {
   play(() => {
     (eve, wards) = editor_of("Wards", "eve")
-    _ = eve.send(Server.routine_tasks.add(wards, task_details("Order linen")))
+    _ = eve.send(Server.routine_tasks.add(wards, as_written("Order linen")))
     task = task_named(eve, "Order linen")
     set_editors("Wards", [])
     outsiders = [eve, editor_of("Labs", "lee").0, invited("tom", :technician).0, signed_in("admin")]
     for outsider in outsiders {
       replies = [
-        outsider.post_call(Server.routine_tasks.add(wards, task_details("Order tea"))),
+        outsider.post_call(Server.routine_tasks.add(wards, as_written("Order tea"))),
         outsider.post_call(
-          Server.routine_tasks.update(task.id, Edit.of(task.details, task_details("Tea")))
+          Server.routine_tasks.update(
+            task.id,
+            Edit.of(WrittenTask(task.details), as_written("Tea")),
+          )
         ),
         outsider.post_call(Server.routine_tasks.confirm(as_seen(task))),
         outsider.post_call(Server.routine_tasks.remove(as_seen(task))),
@@ -67,11 +74,11 @@ test "nobody else changes a department's tasks, not even an admin or a former ed
 test "a task's name is its own within its department, and its systems have to exist" {
   play(() => {
     ((eve, wards), (lee, labs)) = (editor_of("Wards", "eve"), editor_of("Labs", "lee"))
-    _ = eve.send(Server.routine_tasks.add(wards, task_details("Order linen")))
-    _ = lee.send(Server.routine_tasks.add(labs, task_details("Order linen")))
-    expect eve.send(Server.routine_tasks.add(wards, task_details("order LINEN"))) fails e
+    _ = eve.send(Server.routine_tasks.add(wards, as_written("Order linen")))
+    _ = lee.send(Server.routine_tasks.add(labs, as_written("Order linen")))
+    expect eve.send(Server.routine_tasks.add(wards, as_written("order LINEN"))) fails e
       and e.message.contains("already has a task")
-    expect eve.send(Server.routine_tasks.add(wards, task_details("Call", ["gone"]))) fails e
+    expect eve.send(Server.routine_tasks.add(wards, as_written("Call", ["gone"]))) fails e
       and e.message.contains("just been removed")
   })
 }
@@ -79,9 +86,7 @@ test "a task's name is its own within its department, and its systems have to ex
 test "a task keeps the systems that it needs, and its department, from being removed" {
   play(() => {
     ((eve, wards), admin) = (editor_of("Wards", "eve"), signed_in("admin"))
-    _ = eve.send(Server.routine_tasks.add(wards, task_details("Call", [
-      add_system(admin, "Phones"),
-    ])))
+    _ = eve.send(Server.routine_tasks.add(wards, as_written("Call", [add_system(admin, "Phones")])))
     expect admin.send(Server.systems.remove(Seen.of(system_named(admin, "Phones")))) fails e
       and e.message == "A workaround for “Call” needs Phones, so it can't be removed."
     expect admin.send(Server.departments.remove(Seen.of(department_named("Wards")))) fails e
@@ -93,9 +98,11 @@ test "confirming a task records who and when, unless it has changed since they s
   play(() => {
     ((eve, wards), (fay, fay_id)) = (editor_of("Wards", "eve"), invited("fay"))
     set_editors("Wards", department_named("Wards").details.editors + [fay_id])
-    id = eve.send(Server.routine_tasks.add(wards, task_details("Order linen")))
+    id = eve.send(Server.routine_tasks.add(wards, as_written("Order linen")))
     seen = task_named(fay, "Order linen")
-    _ = eve.send(Server.routine_tasks.update(id, Edit.of(seen.details, task_details("Order tea"))))
+    _ = eve.send(
+      Server.routine_tasks.update(id, Edit.of(WrittenTask(seen.details), as_written("Order tea")))
+    )
     expect fay.send(Server.routine_tasks.confirm(as_seen(seen))) fails e
       and e.code == "changed_elsewhere"
     expect fay.send(Server.routine_tasks.remove(as_seen(seen))) fails e
@@ -111,12 +118,12 @@ test "confirming a task records who and when, unless it has changed since they s
 test "of several edits at once from the same version, just one is saved" {
   play(() => {
     (eve, wards) = editor_of("Wards", "eve")
-    id = eve.send(Server.routine_tasks.add(wards, task_details("Order")))
+    id = eve.send(Server.routine_tasks.add(wards, as_written("Order")))
     titles: List<Title> = ["Order tea", "Order milk", "Order linen"]
     simulate(only: [], () => {
       replies = tasks.map_index(3, i => {
         eve.post_call(
-          Server.routine_tasks.update(id, Edit.of(task_details("Order"), task_details(titles[i])))
+          Server.routine_tasks.update(id, Edit.of(as_written("Order"), as_written(titles[i])))
         )
       })
 
@@ -131,7 +138,7 @@ test "a task is added once, even if the server crashes and the call is sent agai
   play(() => {
     (eve, wards) = editor_of("Wards", "eve")
     same_call = eve.with_header("idempotency-key", "k1")
-    adding = Server.routine_tasks.add(wards, task_details("Order linen"))
+    adding = Server.routine_tasks.add(wards, as_written("Order linen"))
     _ = simulate(() => same_call.post_call(adding))
     id = same_call.send(adding)
     kill()
@@ -144,8 +151,8 @@ test "the server refuses a patient's details, and a task with no workaround, fro
   play(() => {
     (eve, wards) = editor_of("Wards", "eve")
     good =
-      `{"department_id":"ID","details":{"title":"Order","workarounds":[WAY]}}`.replace("ID", wards)
-    way = `{"id":"1","title":"Ring","steps":"Dial"}`
+      `{"department_id":"ID","written":{"title":"Order","workarounds":[WAY]}}`.replace("ID", wards)
+    way = `{"id":"1","title":"Ring","steps":"Dial","needs_no_system":true}`
     post = "/_calls/routine_tasks/add"
 
     (field, number) = (each("Order", "Ring", "Dial"), each("MRN 4410298", "MRN: AB123456"))

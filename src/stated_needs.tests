@@ -1,11 +1,14 @@
 // A workaround only needs no system if its editor says so.
+import calls { Edit }
 import random
 import test_tabs { BrowserTab, css }
 import server/scenarios { TestClient, wait }
 import ./account { signed_in }
 import ./departments { editor_of }
+import ./example { with_example }
 import ./main { play }
-import ./routine_tasks { all_tasks }
+import ./people { invited }
+import ./routine_tasks { all_tasks, as_written }
 import ./systems { add_system }
 import ./task_forms { pick }
 
@@ -41,11 +44,12 @@ test "a workaround whose systems were forgotten isn't saved until they're picked
     tab.click("Add task")
     expect all_tasks(eve).is_empty() and problems_at(tab, 1) == [neither]
     expect verdict(tab) == ["Not known until you say what's needed for choice 1."]
-    expect tab.is_focused("Systems it needs for choice 1")
+    expect tab.is_focused(box(1))
     expect tab.value("Task") == "Reach a porter"
     expect tab.value("What to do for choice 1") == "Ring the porters' lodge"
 
     pick(tab, "Systems it needs for choice 1", "Telephones")
+    expect problems_at(tab, 1).is_empty()
     tab.click("Add task")
     tab.click("Review")
     expect tab.texts(css("article[aria-label='Reach a porter'] summary")) == ["Telephones"]
@@ -72,9 +76,108 @@ test "a draft whose system was only half typed isn't saved after a reload" {
 
 fn box(choice: Int) -> Text { "Needs no system for choice {choice}" }
 
+fn ticked_boxes(tab: BrowserTab) -> List<Bool> {
+  List.filled_by(tab.count(css(".workaround-fields")), at => tab.is_checked(box(at + 1)))
+}
+
 fn move_up(tab: BrowserTab, choice: Int) {
   tab.press_in(css("li:nth-child({choice}) .sortable-handle"), "space")
   for key in ["up", "space"] { tab.press(key) }
+}
+
+test "the tick stays with its workaround, and taking the last system away doesn't tick the box" {
+  set_time_limit(2m)
+  play(() => {
+    eve = set_up()
+    tab = begin_task(eve, "Reach a porter", "Ring the porters' lodge")
+    pick(tab, "Systems it needs for choice 1", "Telephones")
+    tab.click("Add task")
+    reader = invited("rae").0.open_tab("/")
+    reader.click("Telephones")
+
+    tab.click("Edit")
+    tab.click("Add a workaround")
+    tab.type("What to do for choice 2", "Walk to the lodge")
+    tab.click(box(2))
+    move_up(tab, 2)
+    expect ticked_boxes(tab) == [true, false]
+    move_up(tab, 2)
+    tab.click("Save")
+    wait(2s)
+    expect reader.texts(css("article h4")) == ["Walk to the lodge"]
+    reader.click("Review")
+    expect reader.is_visible("Each of these tasks survives any single failure.")
+
+    tab.click("Edit")
+    expect tab.value("What to do for choice 2") == "Walk to the lodge"
+    expect ticked_boxes(tab) == [false, true]
+    before = all_tasks(eve)
+    tab.click("Remove: Telephones")
+    tab.click("Save")
+    expect (problems_at(tab, 1), problems_at(tab, 2)) == ([neither], [])
+    expect ticked_boxes(tab) == [false, true] and all_tasks(eve) == before
+  })
+}
+
+test "a workaround that's already saved with no systems counts as ticked" {
+  play(() => {
+    tab = with_example().open_tab("/")
+    tab.click("Reach a porter")
+    tab.click("Edit")
+    expect ticked_boxes(tab) == [false, false, false, true]
+    tab.click("Save")
+    expect tab.texts(css(".needs")).last() == "Needs no system"
+  })
+}
+
+test "Weak points names every choice that has neither, and a refusal goes once the box is ticked" {
+  play(() => {
+    tab = begin_task(set_up(), "Reach a porter", "Walk")
+    tab.click("Add task")
+    tab.click(box(1))
+    expect problems_at(tab, 1).is_empty()
+    expect verdict(tab) == ["None, if every system that's needed is listed."]
+    for _ in 0..2 {
+      tab.click("Add a workaround")
+      wait(1s)
+    }
+
+    expect verdict(tab) == ["Not known until you say what's needed for choice 2 and choice 3."]
+  })
+}
+
+test "one editor's tick doesn't take away a system that another has just picked" {
+  play(() => {
+    (eve, wards) = editor_of("Wards", "eve")
+    (fax, telex) = (add_system(signed_in("admin"), "Fax"), add_system(signed_in("admin"), "Telex"))
+    id = eve.send(Server.routine_tasks.add(wards, as_written("Order", [fax])))
+    tab = eve.open_tab("/tasks/{id}/edit")
+    tab.click(box(1))
+    change = Edit.of(as_written("Order", [fax]), as_written("Order", [telex]))
+    _ = eve.send(Server.routine_tasks.update(id, change))
+    wait(2s)
+    for _ in 0..2 {
+      tab.click("Save")
+      wait(2s)
+    }
+
+    expect problems_at(tab, 1) == [both] and all_tasks(eve)[0].details.systems_needed() == [telex]
+  })
+}
+
+test "the server refuses a workaround with neither or both, from any caller" {
+  play(() => {
+    (eve, wards) = editor_of("Wards", "eve")
+    fax = add_system(signed_in("admin"), "Fax")
+    (needs, tick) = (
+      each("", `,"needs":[]`, `,"needs":["FAX"]`),
+      each("", `,"needs_no_system":false`, `,"needs_no_system":true`),
+    )
+    body = `{"department_id":"ID","written":{"title":"Order","workarounds":[{"id":"1","title":"Ring"SAID}]}}`
+    sent = body.replace("SAID", "{needs}{tick}").replace("ID", wards).replace("FAX", fax)
+    is_clear = needs.contains("FAX") != tick.contains("true")
+    expect eve.post("/_calls/routine_tasks/add", sent).status() == if is_clear { 200 } else { 400 }
+  })
 }
 
 // What an editor has said about one workaround.

@@ -7,7 +7,7 @@ import ./departments { editor_of, set_editors }
 import ./example { with_example }
 import ./main { play }
 import ./people { invited }
-import ./routine_tasks { all_tasks, task_details, task_named }
+import ./routine_tasks { all_tasks, as_written, task_named }
 import ./systems { add_system, system_named }
 import ./task_screens { open_task }
 
@@ -110,6 +110,7 @@ test "a task is added once, whatever the network does" {
     (eve, _) = editor_of("Wards", "eve")
     tab = eve.open_tab("/tasks/new")
     begin_task(tab)
+    tab.click("Needs no system for choice 1")
     tab.set_network(each(:lost_request(1), :lost_reply(1), :repeat(5s)))
     tab.click("Add task")
     wait(45s)
@@ -120,11 +121,11 @@ test "a task is added once, whatever the network does" {
 test "two people's changes to one task are both kept" {
   play(() => {
     (eve, wards) = editor_of("Wards", "eve")
-    id = eve.send(Server.routine_tasks.add(wards, task_details("Order")))
+    id = eve.send(Server.routine_tasks.add(wards, as_written("Order")))
     tab = eve.open_tab("/tasks/{id}/edit")
     tab.type("Steps for choice 1", "Take the stairs.")
     _ = eve.send(
-      Server.routine_tasks.update(id, Edit.of(task_details("Order"), task_details("Order tea")))
+      Server.routine_tasks.update(id, Edit.of(as_written("Order"), as_written("Order tea")))
     )
     wait(2s)
     tab.click("Save")  // This press is stopped, to point out the other change.
@@ -146,6 +147,7 @@ test "a system that's removed while it's chosen has to be taken off" {
     tab.click("Add task")
     expect tab.has_text(css("form"), "has just been removed")
     tab.click("Remove: A removed system")
+    tab.click("Needs no system for choice 1")
     wait(1s)
     tab.click("Add task")
     expect all_tasks(eve).size == 1

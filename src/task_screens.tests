@@ -3,10 +3,11 @@ import calls { Edit }
 import test_tabs { BrowserTab, css }
 import server/scenarios { TestClient, becomes_true, kill, start, wait }
 import ./account { signed_in }
+import ../share/written_task { WrittenTask }
 import ./departments { editor_of }
 import ./example { with_example }
 import ./main { play }
-import ./routine_tasks { all_tasks, task_details, task_named }
+import ./routine_tasks { all_tasks, as_written, task_named }
 
 with scenarios, test_tabs
 
@@ -78,7 +79,10 @@ test "a task isn't confirmed at the first press if it changed while the screen w
     admin = with_example()
     (tab, task) = (open_task(admin, "View a scan"), task_named(admin, "View a scan"))
     _ = admin.send(
-      Server.routine_tasks.update(task.id, Edit.of(task.details, task_details("View a scan")))
+      Server.routine_tasks.update(
+        task.id,
+        Edit.of(WrittenTask(task.details), as_written("View a scan")),
+      )
     )
     wait(2s)
     tab.click("Still correct")
@@ -105,7 +109,7 @@ test "an editor removes a task, and someone who has it open is told" {
 test "a task that nobody has checked for a year says so, on the screen and on paper" {
   play(() => {
     (eve, wards) = editor_of("Wards", "eve")
-    _ = eve.send(Server.routine_tasks.add(wards, task_details("Order linen")))
+    _ = eve.send(Server.routine_tasks.add(wards, as_written("Order linen")))
     kill()
     wait(24h * 367)
     start([])

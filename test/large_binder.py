@@ -83,11 +83,11 @@ def largest_task(systems):
 def fill():
     systems, departments = add_systems(), add_departments()
     tasks = [ordinary_task(n, systems) for n in range(TASKS - 1)] + [largest_task(systems)]
-    for n, details in enumerate(tasks):
-        id = call("routine_tasks/add", department_id=departments[n % DEPARTMENTS], details=details)
+    for n, written in enumerate(tasks):
+        id = call("routine_tasks/add", department_id=departments[n % DEPARTMENTS], written=written)
 
     # An edit sends the task twice over, so this is the largest request that the page can make.
-    call("routine_tasks/update", id=id, change={"was": details, "now": details})
+    call("routine_tasks/update", id=id, change={"was": written, "now": written})
 
 
 if __name__ == "__main__":

@@ -1,20 +1,22 @@
 // The fields of a task, for both a new one and one that's being changed.
 import editing { Draft }
 import icons { Icon }
+import locale
 import page
 import extra/sortable { Sortable }
-import ../../share/model { System, TaskDetails, Workaround, WorkaroundId, max_workarounds }
+import ../../share/model { System, Workaround, WorkaroundId, max_workarounds }
 import ../../share/review
+import ../../share/written_task { WrittenTask, WrittenWorkaround }
 import ./layout { Field }
 import ./pickers { SystemPicker }
 import ./weak_points { WeakPoints }
 
-pub fn add_workaround(edit draft: Draft<TaskDetails>, id: Str) {
+pub fn add_workaround(edit draft: Draft<WrittenTask>, id: Str) {
   draft.workarounds.add().id.set(WorkaroundId.of(id) else panic("a UUID is short enough"))
 }
 
 // The workarounds as far as they've been written.
-fn written_so_far(draft: Draft<TaskDetails>) -> List<Workaround> {
+fn written_so_far(draft: Draft<WrittenTask>) -> List<Workaround> {
   draft.workarounds.map(row => Workaround {
     id: row.id.value() else "",
     title: row.title.value() else "Untitled workaround",
@@ -22,7 +24,21 @@ fn written_so_far(draft: Draft<TaskDetails>) -> List<Workaround> {
   })
 }
 
-pub view TaskFields(systems: [System], edit draft: Draft<TaskDetails>) {
+fn has_systems(row: Draft<WrittenWorkaround>) -> Bool { not (row.needs.value() else []).is_empty() }
+
+// Names the choices that have neither a system nor the tick.
+fn undecided_choices(draft: Draft<WrittenTask>) -> List<Text> {
+  var names = List<Text>()
+  for at, row in draft.workarounds {
+    if not has_systems(row) and row.needs_no_system.value() != true {
+      names.push("choice {at + 1}")
+    }
+  }
+
+  names
+}
+
+pub view TaskFields(systems: [System], edit draft: Draft<WrittenTask>) {
   live workarounds = written_so_far(@draft)
 
   fn move(from: Size, to: Size) {
@@ -72,7 +88,7 @@ view WorkaroundFields(
   systems: [System],
   number: Int,
   may_remove: Bool,
-  edit draft: Draft<Workaround>,
+  edit draft: Draft<WrittenWorkaround>,
   on.remove,
 ) {
   <div class="workaround-fields">
@@ -109,19 +125,36 @@ view WorkaroundFields(
       systems={systems}
       chosen={edit @draft.needs}
     />
+    // A refusal is shown at the box. The key takes that away if it's the systems that are put
+    // right.
+    <div key={has_systems(@draft)}>
+      <label>
+        <input
+          type="checkbox"
+          aria-label="Needs no system for choice {number}"
+          checked={edit @draft.needs_no_system}
+        />
+        "Needs no system"
+      </label>
+    </div>
   </div>
 }
 
 // Reviews the task as it's typed, so that its editor can close a gap before saving.
-pub view EditorNotes(systems: [System], draft: Draft<TaskDetails>) {
+pub view EditorNotes(systems: [System], draft: Draft<WrittenTask>) {
   live failures = review.single_failures(systems)
   live workarounds = written_so_far(draft)
   live weak_points = review.weak_points(@failures, @workarounds)
+  live undecided = undecided_choices(draft)
 
   <aside>
     <section>
       <h2>"Weak points"</h2>
-      if @weak_points.is_empty() {
+      if not @undecided.is_empty() {
+        <p class="status warning">
+          "Not known until you say what's needed for {locale.list(@undecided)}."
+        </p>
+      } else if @weak_points.is_empty() {
         <p class="status success">"None, if every system that's needed is listed."</p>
       } else {
         <p class="muted">

@@ -2,7 +2,8 @@
 import drafts
 import editing { Draft }
 import router
-import ../../share/model { Department, System, Task, TaskDetails }
+import ../../share/model { Department, System, Task }
+import ../../share/written_task { WrittenTask }
 import ../../src/account
 import ../../src/binder
 import ../../src/routine_tasks
@@ -26,7 +27,7 @@ view NewTaskScreen() at "/tasks/new" in Shell {
 }
 
 view NewTaskForm(systems: [System], departments: [Department]) {
-  var draft = Draft<TaskDetails>.blank().preset((edit new) => add_workaround(edit new, "first"))
+  var draft = Draft<WrittenTask>.blank().preset((edit new) => add_workaround(edit new, "first"))
 
   <title>"New task"</title>
   <main class="flow">
@@ -90,7 +91,7 @@ view EditTaskScreen(id: Text) at "/tasks/{id}/edit" in Shell {
 }
 
 view EditTaskForm(systems: [System], task: Task) {
-  var draft = Draft.of(task.details)
+  var draft = Draft.of(WrittenTask(task.details))
 
   <title>"Edit a task"</title>
   <main class="flow">
