@@ -2,7 +2,6 @@
 
 ## Open questions
 - **Should the binder open with no server?** One that's open goes on working, but a reload or a new tab needs the server, so the paper copy is the fallback. The alternative is to store the binder on each device, where someone who has been disabled could still read it.
-- **May a session end in the middle of an outage?** It ends 30 days after signing in, or when its account signs in on a 21st browser, which a shared ward account could reach. That hides the binder until they sign in again. If they reload first, their ticks are erased, and every task is back at its first choice. The alternatives are longer sessions, or leaving ticks and drafts on a shared computer.
 - **Should a real hospital be able to load the example?** Its tasks are labeled, but its systems and their links aren't, and real workarounds that use them get made-up answers. It can only be removed one item at a time.
 
 ## Rules that must always hold
@@ -18,6 +17,7 @@
 10. Nobody reads the binder without signing in, and only admins see email addresses.
 11. Nobody overwrites, removes or vouches for a change that they haven't seen.
 12. The form never saves a workaround as needing no system unless its editor says so, or it was already saved that way.
+13. A session's ending never by itself loses a reader's ticks, and nobody else sees them.
 
 ## Who may do what
 | Person | May |
@@ -36,7 +36,7 @@
 - Enabling someone doesn't check what the admin saw, in spite of rule 11, and doesn't put them back on their departments.
 
 ## Other rules that a user would notice
-- Ticks belong to one account in one browser. Its tabs share them, and they last until they're cleared, that person signs out, or someone else signs in there. A session that has ended can lose them too. People who share an account and a browser share their ticks.
+- Ticks belong to one account in one browser. Its tabs share them, and they last until they're cleared, that person signs out, or someone else signs in there. If a session ends in any other way, even by a password reset, they're hidden until that account signs in there again. People who share an account and a browser share their ticks.
 - The age that's shown beside the ticks is that of the oldest one that still counts.
 - While the server can't be reached, an open binder says that it's out of date, and goes on using what it last had. A save that's waiting doesn't stop its links from working, though a dialog can't be closed in the first 30 seconds of its save.
 - A workaround that the ticks rule out is shown struck through, with the reason and without its steps. The review, the task editor and the paper copy ignore ticks.
@@ -51,4 +51,4 @@
 - A change of role is refused if another admin has changed that role since it was shown.
 - Disabling someone, or withdrawing their invitation, takes them off every department. A disabled person can't be made an editor.
 - The example only loads into a binder that has no systems and no departments. It makes that admin an editor of its departments, and each of its tasks is labeled Example until an editor saves or confirms it.
-- An unsaved task is kept on its editor's device until they save it, cancel or sign out. A session that has ended can lose it too. A system that was typed but not picked isn't kept with it.
+- An unsaved task is kept on its editor's device until they save it or cancel, or nobody has opened it for six months. A system that was typed but not picked isn't kept with it.

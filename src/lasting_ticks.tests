@@ -75,7 +75,10 @@ type Ending = crowded_out | expired | disabled_for_a_while | password_changed | 
 fn end_session(ending: Ending, rae_id: Text) -> Text {
   match ending {
     :crowded_out => sign_in_on_20_browsers("rae")
-    :expired => move_clock(24h * 31)
+    :expired => {
+      move_clock(24h * 31)
+      wait(1m)  // An open page redraws an age once a minute, so it hasn't seen that jump till then.
+    }
     :disabled_for_a_while => for is_disabled in [true, false] {
       signed_in("admin").send(Server.people.set_disabled(rae_id, is_disabled))
     }

@@ -1,9 +1,10 @@
 // Writing and changing a task through the page.
 import calls { Edit, Seen }
-import test_tabs { BrowserTab, css, role }
+import test_tabs { BrowserTab, css, open_tab, role }
 import server/scenarios { wait }
+import ./account { sign_in_by_form, signed_in }
 import ./binder_screen { offered }
-import ./departments { editor_of, set_editors }
+import ./departments { department_named, editor_of, set_editors }
 import ./example { with_example }
 import ./main { play }
 import ./people { invited }
@@ -102,6 +103,39 @@ test "Cancel discards a change, but a reload doesn't" {
     tab.click("Cancel")
     tab.click("Edit")
     expect tab.value("Task") == "View a scan"
+  })
+}
+
+test "an unsaved task waits for its editor, and the next editor at that computer isn't shown it" {
+  set_time_limit(2m)
+  (signs_out, is_new) = (each(true, false), each(true, false))
+  play(() => {
+    ((eve, wards), (_, fay_id)) = (editor_of("Wards", "eve"), invited("fay"))
+    set_editors("Wards", department_named("Wards").details.editors + [fay_id])
+    id = eve.send(Server.routine_tasks.add(wards, as_written("Order tea")))
+    address: Text = if is_new { "/tasks/new" } else { "/tasks/{id}/edit" }
+    tab = open_tab(address)
+    sign_in_by_form(tab, "eve", "a-password")
+    begin_task(tab)
+    wait(2s)
+    if signs_out {
+      for button in ["Account", "Sign out"] { tab.click(button) }
+    } else {
+      for _ in 0..20 { _ = signed_in("eve") }
+      tab.reload()
+    }
+
+    expect not tab.screen().contains("linen")
+    sign_in_by_form(tab, "fay", "a-password")
+    tab.visit(address)
+    wait(2s)
+    expect tab.value("Task") == (if is_new { "" } else { "Order tea" })
+    expect not tab.screen().contains("linen") and not tab.screen().contains("laundry")
+
+    for button in ["Account", "Sign out"] { tab.click(button) }
+    sign_in_by_form(tab, "eve", "a-password")
+    tab.visit(address)
+    expect tab.value("Task") == "Order linen"
   })
 }
 

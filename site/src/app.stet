@@ -17,12 +17,11 @@ import ./task_screen
 import ./tasks_screen
 
 // The server doesn't know a reader's ticks, so it mustn't draw a screen for them. The code comes in
-// one piece, since the network may have failed by the time that another is needed. Ward computers
-// are shared, so a sign-out also erases an editor's unsaved drafts.
+// one piece, since the network may have failed by the time that another is needed. Leave
+// `erase_unsent_at_sign_out` off, since it also erases the ticks when a session just ends.
 const config = site.Config {
   render: :in_browser,
   split_by_screen: false,
-  erase_unsent_at_sign_out: true,
 }
 
 // This takes a screen's place if there's no such address, or if a query that the screen awaits is

@@ -1,5 +1,6 @@
 // A form that asks for a link by email, and the form that a reset link or an invitation opens.
 import router
+import ../../src/account
 import ../../src/reset
 import ./layout { Field, Layout }
 
@@ -38,8 +39,7 @@ view ChoosePassword() at "/reset" in Layout {
     <h1>"Choose a password"</h1>
     if @is_set and router.fragment().is_empty() {
       <p role="status">"Your password has been set."</p>
-      // Someone else may be signed in on this browser.
-      <button class="primary" autofocus on.click={Server.sign_out("/")}>"Sign in with it"</button>
+      <button class="primary" autofocus on.click={await go_to_sign_in()}>"Sign in with it"</button>
     } else {
       <form
         class="card"
@@ -61,4 +61,16 @@ view ChoosePassword() at "/reset" in Layout {
       </form>
     }
   </main>
+}
+
+// Someone else may be signed in on this browser, and is then signed out. If nobody is, signing out
+// would only erase the ticks that are waiting for this reader.
+fn go_to_sign_in() {
+  _ = await Server.account.me() catch error {
+    if error.kind is not :signed_out { fail error }
+    router.replace("/")
+    return Nav.reload()
+  }
+
+  Server.sign_out("/")
 }
