@@ -1,11 +1,16 @@
 // The example's systems are labeled until technical staff or an admin save them.
+import calls { Edit }
+import random
 import test_tabs { BrowserTab, css }
 import server/scenarios { TestClient, kill, start, wait }
+import ../share/model { SystemDetails }
+import ../share/wording { Name }
 import ./departments { editor_of }
 import ./example { with_example }
 import ./main { play }
 import ./people { invited }
-import ./systems { add_system }
+import ./routine_tasks { as_seen, as_written, task_named }
+import ./systems { add_system, system_named }
 import ./task_forms { pick }
 
 with scenarios, test_tabs
@@ -47,5 +52,75 @@ test "a system is labeled Example until a technician saves it, even unchanged" {
 
     (labeled, real) = split_by_label(eve)
     expect real == ["Nurse call", "Pagers"] and labeled.size == 19 and labeled.has("Desk phones")
+  })
+}
+
+// Checks each place that lists, shows or offers these systems.
+fn check_labels(admin: TestClient, is_example: Map<Text, Bool>) {
+  labeled = split_by_label(admin).0
+  (binder, map, form) =
+    (admin.open_tab("/"), admin.open_tab("/systems"), admin.open_tab("/tasks/new"))
+  dialog = admin.open_tab("/systems")
+  dialog.click("New system")
+  for name, expected in is_example {
+    expect labeled.has(name) == expected
+    labels: List<Text> = if expected { ["Example"] } else { [] }
+    expect binder.texts(css(".tick:has([aria-label='{name}']) .example")) == labels
+    expect map.texts(css("g:has(> a[aria-label='{name}']) .example")) == labels
+    own = admin.open_tab("/systems/{system_named(admin, name).id}")
+    expect own.texts(css("hgroup .example")) == labels
+    own.close()
+
+    for (tab, field) in [(form, "Systems it needs for choice 1"), (dialog, "Relies on")] {
+      tab.type(field, name)
+      expect tab.texts(css("[role=option] .example")) == labels
+      pick(tab, field, name)
+      expect tab.texts(css(".picker :has(> [aria-label='Remove: {name}']) .example")) == labels
+    }
+  }
+}
+
+// Whatever can be done that has to do with a system.
+type Step = save_unchanged | save_a_note | fail_to_save | rely_on_it | need_it | confirm_task
+
+test "wherever a system is shown, it's labeled exactly if the example loaded it and nobody saved it" {
+  set_time_limit(3m)
+  names: List<Name> = ["Pagers", "Email", "Elevators", "Pneumatic tubes", "Printers"]
+  var rng = random.new(u32(each(0..4)))
+  play(() => {
+    (admin, (tom, _), (eve, wards)) =
+      (with_example(), invited("tom", :technician), editor_of("Wards", "eve"))
+    var is_example = Map.of(names, name => (Text(name), true))
+    for step in Step.all {
+      name = names[rng.below(names.size)]
+      (system, saver) = (system_named(eve, name), if rng.below(2) == 0 { tom } else { admin })
+      (id, details) = (system.id, system.details)
+      match step {
+        :save_unchanged | :save_a_note => {
+          noted = if step is :save_a_note {
+            SystemDetails { ..details, note: "Ours" }
+          } else {
+            details
+          }
+
+          _ = saver.send(Server.systems.update(id, Edit.of(details, noted)))
+          is_example[name] = false
+        }
+        :fail_to_save => {
+          namesake = SystemDetails { ..details, name: "Wi-Fi" }
+          expect saver.send(Server.systems.update(id, Edit.of(details, namesake))) fails _
+          expect eve.send(Server.systems.update(id, Edit.of(details, details))) fails _
+        }
+        :rely_on_it => {
+          _ = add_system(saver, "Nurse call", [id])
+          is_example["Nurse call"] = false
+        }
+        :need_it => _ = eve.send(Server.routine_tasks.add(wards, as_written("Order tea", [id])))
+        :confirm_task =>
+          admin.send(Server.routine_tasks.confirm(as_seen(task_named(eve, "Reach a porter"))))
+      }
+    }
+
+    check_labels(admin, is_example)
   })
 }
