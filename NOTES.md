@@ -2,7 +2,6 @@
 
 ## Open questions
 - **Should the binder open with no server?** One that's open goes on working, but a reload or a new tab needs the server, so the paper copy is the fallback. The alternative is to store the binder on each device, where someone who has been disabled could still read it.
-- **Should a real hospital be able to load the example?** Its tasks are labeled, but its systems and their links aren't, and real workarounds that use them get made-up answers. It can only be removed one item at a time.
 
 ## Rules that must always hold
 1. A workaround is never offered if it needs a system that is down, directly or through any number of other systems.
@@ -50,5 +49,6 @@
 - A department can only be removed once it has no tasks.
 - A change of role is refused if another admin has changed that role since it was shown.
 - Disabling someone, or withdrawing their invitation, takes them off every department. A disabled person can't be made an editor.
-- The example only loads into a binder that has no systems and no departments. It makes that admin an editor of its departments, and each of its tasks is labeled Example until an editor saves or confirms it.
+- The example only loads into a binder that has no systems and no departments. It makes that admin an editor of its departments, and each of its tasks is labeled Example until an editor saves or confirms it. It can only be removed one item at a time.
+- Each system that the example loads is labeled Example in the list, on the map, on its own screen, and wherever it's picked or ticked. The label goes when technical staff or an admin save that system, even unchanged, and at no other time. It changes no answer, and a system that an earlier release loaded has none.
 - An unsaved task is kept on its editor's device until they save it or cancel, or nobody has opened it for six months. A system that was typed but not picked isn't kept with it.

@@ -18,7 +18,8 @@ pub fn SystemDetails.is_fit_to_save(self) -> Bool {
   patient_details.is_fit_to_save(name) and patient_details.is_fit_to_save(note)
 }
 
-pub data System { key id: Text, details: SystemDetails }
+// `is_example` is for one that the example loaded and nobody has saved since. It changes no answer.
+pub data System { key id: Text, details: SystemDetails, is_example: Bool = false }
 
 pub data Department { key id: Text, name: Text, editor_names: List<Text> }
 

@@ -19,7 +19,11 @@ export query contents(_user: User, db: State) -> Binder {
   departments = db.departments.all_by(it => it.name).to_list()
   tasks = db.tasks.all_by(it => it.title).to_list()
   Binder {
-    systems: systems.map(((id, saved)) => System { id, details: saved.details }),
+    systems: systems.map(((id, saved)) => System {
+      id,
+      details: saved.details,
+      is_example: saved.is_example,
+    }),
     departments: departments.map(((id, saved)) => shown_department(db, id, saved)),
     tasks: tasks.map(((id, saved)) => shown_task(db, id, saved)),
   }
@@ -39,7 +43,11 @@ fn shown_task(db: State, id: Text, saved: SavedTask) -> Task {
 // Each of these says that whatever is listed is just as it was saved, and that nothing is left out.
 
 spec fn are_the_saved_systems(db: State, systems: [System]) -> Bool {
-  (every system in systems { db.systems.row(system.id)?.details == system.details })
+  (every system in systems {
+    db.systems.row(system.id) is some(saved)
+      and system.details == saved.details
+      and system.is_example == saved.is_example
+  })
     and every id: Text {
       db.systems.row(id) is none or any it in systems { it.id == id }
     }

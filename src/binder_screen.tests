@@ -26,6 +26,7 @@ test "an admin loads the example from the empty binder, and a reader isn't offer
     expect not readers_tab("rae").is_visible("Load the example")
     tab = signed_in("admin").open_tab("/")
     tab.click("Load the example")
+    expect tab.has_text(css("dialog"), "made up, and so are its systems and the links between them")
     tab.click("Load it")
     expect counts(tab) == ["10", "0", "0"] and tab.count(css(".badge", text: "Example")) == 10
   })
@@ -171,7 +172,7 @@ test "a long list of systems can be searched, and ticks that it hides still coun
     tab = admin.open_tab("/")
     tab.click("Wi-Fi")
     tab.type("Find a system", "pager")
-    expect tab.texts(css(".tick")) == ["Pagers"]
+    expect tab.texts(css(".tick span")) == ["Pagers"]
     tab.click("Pagers")
     expect offered(tab, "Reach a porter") == "Radio the porters' lodge"
   })

@@ -18,7 +18,7 @@ export mutation load(_admin: Staff, edit db: State, edit tx: Tx) {
   for system in example_hospital.systems() {
     check_wording(system.details.is_fit_to_save())
     systems.check_all_exist(db, system.details.relies_on)
-    db.systems.insert(system.id, SavedSystem { details: system.details })
+    db.systems.insert(system.id, SavedSystem { details: system.details, is_example: true })
   }
 
   for (name, tasks) in example_hospital.departments() {

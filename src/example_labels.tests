@@ -1,5 +1,5 @@
 // The example's systems are labeled until technical staff or an admin save them.
-import calls { Edit }
+import calls { Edit, Seen }
 import random
 import test_tabs { BrowserTab, css }
 import server/scenarios { TestClient, kill, start, wait }
@@ -52,6 +52,20 @@ test "a system is labeled Example until a technician saves it, even unchanged" {
 
     (labeled, real) = split_by_label(eve)
     expect real == ["Nurse call", "Pagers"] and labeled.size == 19 and labeled.has("Desk phones")
+  })
+}
+
+test "an example system can be removed, unless someone has saved it as real since it was seen" {
+  play(() => {
+    admin = with_example()
+    admin.send(Server.routine_tasks.remove(as_seen(task_named(admin, "Move a bed between floors"))))
+    (seen, is_saved) = (system_named(admin, "Elevators"), each(false, true))
+    if is_saved {
+      _ = admin.send(Server.systems.update(seen.id, Edit.of(seen.details, seen.details)))
+    }
+
+    reply = admin.post_call(Server.systems.remove(Seen.of(seen)))
+    expect if is_saved { reply.contains("changed_elsewhere") } else { reply.status() == 200 }
   })
 }
 

@@ -13,7 +13,7 @@ import ./roles { Role }
 pub type UserName = Text
   where not it.is_blank() and it.char_count() <= 100, "Enter a name of up to 100 characters."
 
-pub data SavedSystem { details: SystemDetails }
+pub data SavedSystem { details: SystemDetails, is_example: Bool = false }
 
 pub data SystemIndexes { name: store.Index<Text> }
 
@@ -133,6 +133,14 @@ pub State is saved_state.Stored {
     kept_is_signed =
       tx.keeps_rule("whoever saves a task is its checker, unless it's the example", is_signed)
     proved require kept_is_signed
+
+    is_vouched_for = systems.all_changes(before.systems, (_, _, new_system) => {
+      new_system is not some(now) or not now.is_example or is_example
+    })
+
+    kept_is_vouched_for =
+      tx.keeps_rule("a system that someone saves isn't labeled as an example", is_vouched_for)
+    proved require kept_is_vouched_for
 
     // This isn't an invariant, since text that was saved before it was added mustn't stop a start.
     is_screened = systems.all_new_values(

@@ -136,6 +136,14 @@ test "unchecked tasks only go in a binder that had no systems and no departments
   expect (broken is none) == (not has_system and not has_department)
 }
 
+test "a system is only labeled as an example if it's loaded into an empty binder" {
+  id = each("lifts", "fax")
+  labeled = SavedSystem { ..system("Fax"), is_example: true }
+  expect broken_rule(State {}, "ada", :admin, current => current.systems.put(id, labeled)) is none
+  expect broken_rule(sample_state(), "ada", :admin, current => current.systems.put(id, labeled))
+    == "a system that someone saves isn't labeled as an example"
+}
+
 test "a task's systems and its department exist" {
   needs_fax = task("wards", checked_by("eve"), ["fax"])
   expect broken_rule(sample_state(), "eve", :reader, current => current.tasks.put("bed", needs_fax))

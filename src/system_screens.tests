@@ -18,7 +18,7 @@ fn row_of(tab: BrowserTab, name: Str) -> List<Text> {
   tab.texts(css("tbody td"))
       .chunks(5)
       .map(row => List.filled_by(5, at => row[at]))
-      .first_where(row => row[0] == name)
+      .first_where(row => row[0].starts_with(name))
     else []
 }
 
@@ -26,11 +26,12 @@ test "the list says what each system relies on, and what would go with it" {
   play(() => {
     tab = with_example().open_tab("/systems")
     tab.click("List")
-    expect row_of(tab, "Essential power") == ["Essential power", "Infrastructure", "", "17", "4"]
+    expect row_of(tab, "Essential power")
+      == ["Essential power Example", "Infrastructure", "", "17", "4"]
     expect row_of(tab, "Staff sign-in")
-      == ["Staff sign-in", "Infrastructure", "Hospital network", "7", "1"]
+      == ["Staff sign-in Example", "Infrastructure", "Hospital network", "7", "1"]
     expect row_of(tab, "Email")
-      == ["Email", "Communications", "Internet link, Staff sign-in", "0", "0"]
+      == ["Email Example", "Communications", "Internet link, Staff sign-in", "0", "0"]
   })
 }
 

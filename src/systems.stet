@@ -18,7 +18,7 @@ export mutation add(edit db: State, edit tx: Tx, details: SystemDetails) -> Text
   access.check_records_systems(tx)
   id = tx.new_id()
   check_details(db, id, details)
-  db.systems.insert(id, SavedSystem { details })
+  db.systems.insert(id, SavedSystem { details, is_example: false })
   id
 }
 
@@ -36,11 +36,13 @@ export mutation update(
       and db.systems.row(id)?.details == change.over(was.details)
   }
 
+  // Even a save that changes nothing takes the Example label off.
+  claim if succeeds { db.systems.row(id)?.is_example == false }
   claim db.systems.differs_only_at(old db.systems, id)
 
   details = change.over(access.system_to_change(db, tx, id).details)
   check_details(db, id, details)
-  db.systems.put(id, SavedSystem { details })
+  db.systems.put(id, SavedSystem { details, is_example: false })
   details
 }
 
@@ -56,7 +58,7 @@ export mutation remove(edit db: State, edit tx: Tx, seen: Seen<System>) {
 
   id = seen.value.id
   saved = access.system_to_change(db, tx, id)
-  seen.check_unchanged(System { id, details: saved.details })
+  seen.check_unchanged(System { id, details: saved.details, is_example: saved.is_example })
   if db.system_relying_on(id) is some(other) {
     fail calls.invalid(
       "{other.details.name} relies on {saved.details.name}, so it can't be removed."

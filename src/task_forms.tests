@@ -1,6 +1,6 @@
 // Writing and changing a task through the page.
 import calls { Edit, Seen }
-import test_tabs { BrowserTab, css, open_tab, role }
+import test_tabs { BrowserTab, css, open_tab }
 import server/scenarios { wait }
 import ./account { sign_in_by_form, signed_in }
 import ./binder_screen { offered }
@@ -16,7 +16,7 @@ with scenarios, test_tabs
 
 pub fn pick(tab: BrowserTab, field: Str, option: Str) {
   tab.type(field, option)
-  tab.click(role(:option, option))
+  tab.click(css("[role=option]", showing: option))
 }
 
 fn begin_task(tab: BrowserTab) {

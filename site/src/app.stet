@@ -19,10 +19,7 @@ import ./tasks_screen
 // The server doesn't know a reader's ticks, so it mustn't draw a screen for them. The code comes in
 // one piece, since the network may have failed by the time that another is needed. Leave
 // `erase_unsent_at_sign_out` off, since it also erases the ticks when a session just ends.
-const config = site.Config {
-  render: :in_browser,
-  split_by_screen: false,
-}
+const config = site.Config { render: :in_browser, split_by_screen: false }
 
 // This takes a screen's place if there's no such address, or if a query that the screen awaits is
 // refused.

@@ -4,9 +4,10 @@ import page
 import text_search
 import widgets/combobox { MultiSelect, Option }
 import ../../share/model { System }
+import ./system_badge { SystemBadge }
 
 // `name` is what a screen reader calls the field, since a form may have several with one `label`.
-// `noun` says what kind of thing is picked.
+// `noun` says what kind of thing is picked. `badge` is drawn after each option's label.
 pub view Picker(
   label: Str,
   name: Str,
@@ -14,6 +15,7 @@ pub view Picker(
   hint: Str,
   all: [Option],
   edit chosen: Draft<List<Text>>,
+  badge: view(Option),
 ) {
   var typed = ""
   var field_id = page.uuid()
@@ -43,7 +45,10 @@ pub view Picker(
       options={@options}
       on.search={@typed = value}
       on.change={@chosen.set(value.map(option => option.value))}
-    />
+    >
+      view row(option) { {option.label} badge(option) }
+      view chip(option) { {option.label} badge(option) }
+    </MultiSelect>
     <small class="muted">{hint}</small>
   </div>
 }
@@ -56,6 +61,9 @@ pub view SystemPicker(
   edit chosen: Draft<List<Text>>,
 ) {
   live all = systems.map(system => Option { value: system.id, label: system.details.name })
+  live examples = Set.of(systems.filter(system => system.is_example).map(system => system.id))
 
-  <Picker label={label} name={name} noun="system" hint={hint} all={@all} chosen={edit @chosen}/>
+  <Picker label={label} name={name} noun="system" hint={hint} all={@all} chosen={edit @chosen}>
+    view badge(option) { <SystemBadge is_example={@examples.has(option.value)}/> }
+  </Picker>
 }

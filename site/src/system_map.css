@@ -14,3 +14,7 @@ svg { display: block; box-sizing: content-box; max-width: 100%; height: auto; pa
 .box.down rect { fill: var(--down-wash); stroke: var(--down) }
 .box.failed rect { fill: var(--down) }
 .box.failed text { fill: var(--card); font-weight: 600 }
+
+.example { pointer-events: none }
+.example rect { fill: var(--card); stroke: var(--border) }
+.example text { fill: var(--muted-foreground); font-size: 10px; text-anchor: middle }

@@ -86,6 +86,13 @@ view Box(place: Place, is_failed: Bool, is_down: Bool, on.point: Bool) {
       />
       <text x={left_of(place) + 12} y={middle_of(place) + 5}>{shortened(@name)}</text>
     </a>
+    if place.system.is_example {
+      (x, y) = (left_of(place) + box_width - 58, middle_of(place) - box_height / 2 - 5)
+      <g class="example">
+        <rect x={x} y={y} width="52" height="13" rx="4"/>
+        <text x={x + 26} y={y + 10}>"Example"</text>
+      </g>
+    }
   </g>
 }
 

@@ -11,6 +11,7 @@ import ../../src/systems
 import ./impact { are_linked, impact_of }
 import ./layout { Missing, Shell }
 import ./lookup
+import ./system_badge { SystemBadge }
 import ./system_dialogs { EditSystemDialog }
 import ./system_map { SystemMap }
 
@@ -40,6 +41,12 @@ view SystemPage(contents: Binder, system: System, may_edit: Bool) {
           {system.details.kind.label}
           if not system.details.note.is_blank() { " · {system.details.note}" }
         </p>
+        if system.is_example {
+          <p>
+            <SystemBadge is_example={true}/>
+            " This system and its links are made up. The label goes when technical staff save it."
+          </p>
+        }
       </hgroup>
       if may_edit {
         <TechnicianButtons all_systems={contents.systems} system={system}/>

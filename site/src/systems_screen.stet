@@ -10,6 +10,7 @@ import ../../src/binder
 import ./impact { impact_of }
 import ./layout { Shell }
 import ./lookup
+import ./system_badge { SystemBadge }
 import ./system_dialogs { NewSystemDialog }
 import ./system_map { SystemMap }
 
@@ -61,7 +62,15 @@ view SystemsScreen(edit show: Presentation = :map) at "/systems" in Shell {
   </main>
 }
 
-data SystemRow { id: Text, name: Text, group: Text, relies_on: Text, takes_down: Int, stops: Int }
+data SystemRow {
+  id: Text,
+  name: Text,
+  is_example: Bool,
+  group: Text,
+  relies_on: Text,
+  takes_down: Int,
+  stops: Int,
+}
 
 SystemRow is fields.Fields
 
@@ -70,6 +79,7 @@ fn SystemRow.new(systems: [System], findings: [Finding], system: System) -> Syst
   SystemRow {
     id: system.id,
     name: system.details.name,
+    is_example: system.is_example,
     group: system.details.kind.label,
     relies_on: lookup.system_names(systems, system.details.relies_on).join(", "),
     takes_down: impact.takes_down.size,
@@ -92,7 +102,10 @@ view SystemTable(contents: Binder) {
   <DataTable table={@table} label="Systems">
     view cell(row, field) {
       match field {
-        "name" => <a class="row-link" href="/systems/{row.id}">{row.name}</a>
+        "name" => {
+          <a class="row-link" href="/systems/{row.id}">{row.name}</a>
+          <SystemBadge is_example={row.is_example}/>
+        }
         "stops" if row.stops > 0 => <span class="badge danger">"{row.stops}"</span>
         else => "{@table.cell_text(row, field)}"
       }

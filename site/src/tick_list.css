@@ -10,7 +10,10 @@ legend { margin-bottom: .2rem; color: var(--muted-foreground); font-size: .75rem
 .tick:hover { background: var(--muted) }
 .tick input { flex: none; margin: 0 }
 .tick span { flex: 1; overflow-wrap: anywhere }
-.tick small { color: var(--down); font-size: .75rem; font-weight: 600; white-space: nowrap }
+.tick small { color: var(--down); font-size: .75rem; font-weight: 600; line-height: inherit; white-space: nowrap }
+/* Two notes fit beside one line, so that a tick doesn't move the rows below it. */
+.tick div { display: grid; justify-items: end; margin-block: -.25rem; line-height: .8rem }
+.tick .example { color: var(--muted-foreground); font-weight: 400 }
 .ticked, .ticked:hover { background: var(--down-wash); font-weight: 600 }
 .knocked-out span { color: var(--muted-foreground) }
 .knocked-out small { font-weight: 400 }

@@ -63,7 +63,10 @@ view Tick(system: System, is_ticked: Bool, cause: Text?, on.change: Bool) {
       on.change={on.change(checked)}
     />
     <span>{system.details.name}</span>
-    if is_ticked { <small>"Down"</small> }
-    if cause is some(name) { <small data-tip="Down with {name}">"Also down"</small> }
+    <div>
+      if system.is_example { <small class="example">"Example"</small> }
+      if is_ticked { <small>"Down"</small> }
+      if cause is some(name) { <small data-tip="Down with {name}">"Also down"</small> }
+    </div>
   </label>
 }
