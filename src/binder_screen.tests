@@ -247,3 +247,26 @@ test "the age that's shown is that of the oldest tick that still counts" {
     }
   })
 }
+
+fn tick_on_a_phone(tab: BrowserTab, system: Str) {
+  tab.click("Tick what's down")
+  tab.click(css("dialog [aria-label='{system}']"))
+  tab.click("Show the workarounds")
+}
+
+fn are_counts_whole(tab: BrowserTab, width: Int) -> Bool {
+  tab.bounding_boxes(css(".counts button")).all(it => it.x >= 0 and it.x + it.width <= F64(width))
+    and not tab.overflows_horizontally(css("html, .counts, .counts button"))
+}
+
+test "on a phone, a reader sees all three counts, and that they ticked just now" {
+  play(() => {
+    _ = with_example()
+    tab = readers_tab("rae")
+    tab.resize(390, 800)
+    expect counts(tab) == ["10", "0", "0"] and are_counts_whole(tab, 390)
+    tick_on_a_phone(tab, "Hospital network")
+    expect counts(tab) == ["2", "6", "2"]
+    expect are_counts_whole(tab, 390) and tab.is_visible("First ticked just now")
+  })
+}
