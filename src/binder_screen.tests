@@ -270,3 +270,34 @@ test "on a phone, a reader sees all three counts, and that they ticked just now"
     expect are_counts_whole(tab, 390) and tab.is_visible("First ticked just now")
   })
 }
+
+test "the counts are whole at any width, with nothing to scroll sideways" {
+  set_time_limit(2m)
+  play(() => {
+    tab = with_example().open_tab("/")
+    if each(false, true) { tab.click("Hospital network") }
+    for width in 320..=1_040 by 20 {
+      tab.resize(width, 800)
+      expect are_counts_whole(tab, width)
+    }
+  })
+}
+
+test "a tick was made just now for its first minute, and then has an age" {
+  set_time_limit(2m)
+  play(() => {
+    tab = with_example().open_tab("/")
+    wait(each(0s, 25s))
+    for system in ["Pagers", "Wi-Fi"] {
+      tab.click(system)
+      if system == "Wi-Fi" { tab.click("Pagers") }
+      wait(2s)
+      for seconds in 2..120 by 10 {
+        age = if seconds < 60 { "just now" } else { "1 minute ago" }
+        expect tab.texts(css(".situation small")) == ["First ticked {age}"]
+        if seconds == 32 and system == "Wi-Fi" { tab.reload() }
+        wait(10s)
+      }
+    }
+  })
+}
