@@ -36,7 +36,7 @@
 
 ## Other rules that a user would notice
 - Ticks belong to one account in one browser. Its tabs share them, and they last until they're cleared, that person signs out, or someone else signs in there. If a session ends in any other way, even by a password reset, they're hidden until that account signs in there again. People who share an account and a browser share their ticks.
-- The age that's shown beside the ticks is that of the oldest one that still counts.
+- The age that's shown beside the ticks is that of the oldest one that still counts, and is "just now" for its first minute.
 - While the server can't be reached, an open binder says that it's out of date, and goes on using what it last had. A save that's waiting doesn't stop its links from working, though a dialog can't be closed in the first 30 seconds of its save.
 - A workaround that the ticks rule out is shown struck through, with the reason and without its steps. The review, the task editor and the paper copy ignore ticks.
 - When no workaround is left, the reader is told to go to the person in charge of their area. An editor can't word that, since it might then need a system that nobody has recorded.

@@ -20,6 +20,5 @@ h1 { margin: 0 }
 @media (max-width: 48rem) {
   .reader { padding-inline: 1rem }
   .reader > .stack > button { width: 100%; min-height: 2.75rem }
-  .counts { flex-wrap: nowrap; overflow-x: auto; padding: 1px }
-  .counts button { flex: none; padding-inline: .5rem; font-size: .8rem }
+  .counts button { padding-inline: .5rem; font-size: .8rem }
 }

@@ -84,11 +84,23 @@ view Situation(contents: Binder, ticked: [Text], outage: Outage) {
     </p>
     if not ticked.is_empty() {
       if ticks.first_ticked(contents.systems) is some(at) {
-        <small>"First ticked " <RelativeTime at={at} is_past={true}/></small>
+        <small>"First ticked " <Age key={at} at={at}/></small>
       }
       <button class="small" on.click={ticks.clear()}>"Clear ticks"</button>
     }
   </div>
+}
+
+// By itself, RelativeTime would say "now" for the first minute.
+view Age(at: Moment) {
+  var is_recent = Clock.now() - at < 1m
+
+  task grow_old {
+    while Clock.now() - at < 1m { await sleep(1s) }
+    @is_recent = false
+  }
+
+  if @is_recent { "just now" } else { <RelativeTime at={at} is_past={true}/> }
 }
 
 view AdviceList(contents: Binder, outage: Outage, all_advice: [Advice], edit department: Text) {
