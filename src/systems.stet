@@ -51,6 +51,7 @@ export mutation remove(edit db: State, edit tx: Tx, seen: Seen<System>) {
 
   claim if succeeds {
     (old db.systems).row(seen.value.id)?.details == seen.value.details
+      and (old db.systems).row(seen.value.id)?.is_example == seen.value.is_example
       and db.systems.row(seen.value.id) is none
   }
 
