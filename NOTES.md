@@ -1,7 +1,7 @@
 # Notes
 
 ## Open questions
-- **Should the binder open with no server?** One that's open goes on working, but a reload or a new tab needs the server, so the paper copy is the fallback. The alternative is to store the binder on each device, where someone who has been disabled could still read it.
+None.
 
 ## Rules that must always hold
 1. A workaround is never offered if it needs a system that is down, directly or through any number of other systems.
@@ -13,10 +13,12 @@
 7. Only admins manage people and departments, and choose the editors.
 8. A system can't be removed while a workaround needs it or another system relies on it, so nothing is made to look safer than it is.
 9. The binder holds no patient information, as far as its screen and its warning can see to that. README.md has their limits.
-10. Nobody reads the binder without signing in, and only admins see email addresses.
+10. Nobody reads the binder without having signed in, and only admins see email addresses. A copy holds no account's address.
 11. Nobody overwrites, removes or vouches for a change that they haven't seen.
 12. The form never saves a workaround as needing no system unless its editor says so, or it was already saved that way.
 13. A session's ending never by itself loses a reader's ticks, and nobody else sees them.
+14. A copy is always one whole binder, as the server once had it, and is never shown without its time. Rules 1 to 3 hold for it too.
+15. Nobody is shown another account's copy, or a copy after signing out.
 
 ## Who may do what
 | Person | May |
@@ -27,6 +29,7 @@
 | Admin | Also do what technical staff do, invite and disable people, give roles, manage departments, and load the example |
 
 ## Settled by the owner
+- Browsers keep a copy of the binder. Until a browser hears that its session has ended or its account was disabled, its copy opens.
 - The screen for patient details, its labels and the warning to editors are enough. Text that's already saved stays visible.
 - A session ends 30 days after signing in, or when its account signs in on a 21st browser.
 - Nobody may sign up, so an admin invites each person. The binder's size therefore needs no limit.
@@ -38,6 +41,14 @@
 - Ticks belong to one account in one browser. Its tabs share them, and they last until they're cleared, that person signs out, or someone else signs in there. If a session ends in any other way, even by a password reset, they're hidden until that account signs in there again. People who share an account and a browser share their ticks.
 - The age that's shown beside the ticks is that of the oldest one that still counts, and is "just now" for its first minute.
 - While the server can't be reached, an open binder says that it's out of date, and goes on using what it last had. A save that's waiting doesn't stop its links from working, though a dialog can't be closed in the first 30 seconds of its save.
+- While someone is signed in and connected, on any screen, their browser keeps a copy of the whole binder, unasked. It follows a change within ten seconds, and a tab that has fallen behind never puts back an older one. A failed update leaves the last whole copy with its own time, and a copy never crowds out the ticks.
+- If the server is unreachable, failing or silent as the page opens, the copy is shown within ten seconds. That covers the reader's screen, Tasks, Review, Systems, each task and system, and the paper copy, with the same ticks. With no copy, the page says so and points to the ward's paper copy.
+- Each screen that's drawn from the copy, and a paper copy that's printed from it, says "Offline copy, as of" the time when this browser last knew it to be current. That's at most five minutes early, and never late. After seven days it adds "over a week old", as a warning, and it never expires.
+- A binder that's opened from the copy offers no change and queues none. The task forms, People, Departments and Change password say that they need the server, and an unsaved task waits.
+- Within a minute of the server's return the current binder replaces the copy, with no reload, and the reader keeps their ticks, screen and search.
+- A copy belongs to one account in one browser. Signing out erases it, even with no server, and so does another account's signing in. Once the browser has heard that the session ended, it doesn't open until that account signs in again.
+- With no server, Sign out first warns that the binder can't be opened again until the server is back, and can be canceled.
+- The connected reader's screen says "Ready for an outage on this device" only once a reload with no server would show the current binder. If the browser can't keep that, the screen says so instead.
 - A workaround that the ticks rule out is shown struck through, with the reason and without its steps. The review, the task editor and the paper copy ignore ticks.
 - When no workaround is left, the reader is told to go to the person in charge of their area. An editor can't word that, since it might then need a system that nobody has recorded.
 - A task has from 1 to 20 workarounds, and stays in the department that it was added to.
