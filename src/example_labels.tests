@@ -138,3 +138,16 @@ test "wherever a system is shown, it's labeled exactly if the example loaded it 
     check_labels(admin, is_example)
   })
 }
+
+test "in the tick list, Example stands apart from Also down, and a tick moves no row" {
+  play(() => {
+    tab = with_example().open_tab("/")
+    heights = tab.bounding_boxes(css(".tick")).map(it => it.height)
+    tab.click("Hospital network")
+    expect tab.bounding_boxes(css(".tick")).map(it => it.height) == heights
+    labels = tab.bounding_boxes(css(".knocked-out .example"))
+    states = tab.bounding_boxes(css(".knocked-out small", text: "Also down"))
+    expect labels.size == 13 and states.size == 13
+    for at, label in labels { expect states[at].x - (label.x + label.width) > 50.0 }
+  })
+}

@@ -9,13 +9,14 @@ legend { margin-bottom: .2rem; color: var(--muted-foreground); font-size: .75rem
 .tick { display: flex; align-items: center; gap: .6rem; padding: .25rem .5rem; border-radius: .4rem; font-weight: 400; cursor: pointer }
 .tick:hover { background: var(--muted) }
 .tick input { flex: none; margin: 0 }
-.tick span { flex: 1; overflow-wrap: anywhere }
-.tick small { color: var(--down); font-size: .75rem; font-weight: 600; line-height: inherit; white-space: nowrap }
-/* Two notes fit beside one line, so that a tick doesn't move the rows below it. */
-.tick div { display: grid; justify-items: end; margin-block: -.25rem; line-height: .8rem }
-.tick .example { color: var(--muted-foreground); font-weight: 400 }
+.name { flex: 1; display: grid; justify-items: start; overflow-wrap: anywhere }
+.tick small { font-size: .75rem; white-space: nowrap }
+.example { margin-top: -.15rem; color: var(--muted-foreground); font-weight: 400; line-height: 1 }
+/* This keeps its room while it's empty, so that a tick doesn't move the rows below it. */
+.state { flex: none; min-width: 4rem; text-align: end; line-height: 1 }
+.state small { color: var(--down); font-weight: 600 }
 .ticked, .ticked:hover { background: var(--down-wash); font-weight: 600 }
 .knocked-out span { color: var(--muted-foreground) }
-.knocked-out small { font-weight: 400 }
+.knocked-out .state small { font-weight: 400 }
 
 @media (pointer: coarse) { .tick { padding-block: .6rem } }

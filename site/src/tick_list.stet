@@ -62,9 +62,11 @@ view Tick(system: System, is_ticked: Bool, cause: Text?, on.change: Bool) {
       checked={is_ticked}
       on.change={on.change(checked)}
     />
-    <span>{system.details.name}</span>
-    <div>
+    <div class="name">
+      <span>{system.details.name}</span>
       if system.is_example { <small class="example">"Example"</small> }
+    </div>
+    <div class="state">
       if is_ticked { <small>"Down"</small> }
       if cause is some(name) { <small data-tip="Down with {name}">"Also down"</small> }
     </div>
