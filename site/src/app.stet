@@ -1,7 +1,7 @@
 // The page. Each screen is a view with an address, in one of the files that's imported here.
 import calls { CallError }
 import site
-import ./layout { Layout }
+import ./layout { Layout, Refused }
 import ./account_screen
 import ./binder_screen
 import ./departments_screen
@@ -9,7 +9,6 @@ import ./paper_screen
 import ./people_screen
 import ./reset_screens
 import ./review_screen
-import ./sign_in { SignInForm }
 import ./system_screen
 import ./systems_screen
 import ./task_form_screens
@@ -21,16 +20,5 @@ import ./tasks_screen
 // `erase_unsent_at_sign_out` off, since it also erases the ticks when a session just ends.
 const config = site.Config { render: :in_browser, split_by_screen: false }
 
-// This takes a screen's place if there's no such address, or if a query that the screen awaits is
-// refused.
-view ErrorPage(error: CallError) at else in Layout {
-  <main class="flow narrow">
-    // If a session has just ended, the layout is already offering a sign-in.
-    if error.kind is :signed_out and not Server.session_ended {
-      <SignInForm/>
-    } else {
-      <h1>{error.message}</h1>
-      <a href="/">"Go to the binder"</a>
-    }
-  </main>
-}
+// This takes a screen's place if there's no such address.
+view ErrorPage(error: CallError) at else in Layout { <Refused error={error}/> }

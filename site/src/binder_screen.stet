@@ -7,17 +7,17 @@ import widgets/relative_time { RelativeTime }
 import ../../share/advice { Advice, advise }
 import ../../share/model { Binder }
 import ../../share/outage { Outage }
-import ../../src/binder
 import ./advice_row { AdviceRow, Standing, standing_of }
 import ./department_filter { DepartmentFilter, is_shown }
 import ./layout { Shell }
 import ./lookup
+import ./source
 import ./tick_list { TickList }
 import ./ticks
 import ./welcome { Welcome }
 
 view BinderScreen(edit department: Text = "") at "/" in Shell {
-  live contents = await Server.binder.contents()
+  live contents = source.contents
 
   <title>"Downtime Binder"</title>
   if @contents.tasks.is_empty() {

@@ -5,16 +5,17 @@ import icons { Icon }
 import locale
 import widgets/combobox { Option }
 import widgets/dialog
-import ../../src/binder
 import ../../src/departments { DepartmentDetails, ManagedDepartment }
 import ../../src/people { Person }
+import ./admin_lists { AdminLists }
 import ./layout { Field, Shell }
 import ./pickers { Picker }
+import ./source
 
-view DepartmentsScreen() at "/departments" in Shell {
-  live all = await Server.departments.list()
-  live everyone = await Server.people.list()
-  live contents = await Server.binder.contents()
+view DepartmentsScreen() at "/departments" in Shell { <AdminLists screen={DepartmentsPage}/> }
+
+view DepartmentsPage(everyone: List<Person>, all: List<ManagedDepartment>) {
+  live contents = source.contents
   var is_adding = false
 
   <title>"Departments"</title>
@@ -28,20 +29,20 @@ view DepartmentsScreen() at "/departments" in Shell {
         <Icon name={icons.plus}/>"New department"
       </button>
     </header>
-    if @all.is_empty() {
+    if all.is_empty() {
       <p class="empty">"Add a department, and choose who edits it."</p>
     }
     <ul class="list" tabindex="-1">
-      for department in @all {
+      for department in all {
         <DepartmentRow
           department={department}
-          everyone={@everyone}
+          everyone={everyone}
           task_count={@contents.tasks.count(it => it.department_id == department.id)}
         />
       }
     </ul>
     if @is_adding {
-      <NewDepartmentDialog everyone={@everyone} on.close={@is_adding = false}/>
+      <NewDepartmentDialog everyone={everyone} on.close={@is_adding = false}/>
     }
   </main>
 }

@@ -1,5 +1,6 @@
 // What the screens share.
 import avatar { Avatar }
+import calls { CallError }
 import drafts
 import icons { Icon }
 import router
@@ -8,9 +9,8 @@ import widgets/floating
 import widgets/menus
 import widgets/toasts
 import widgets/tooltips
-import ../../src/account
-import ../../src/binder
-import ./sign_in { SignInAgain }
+import ./sign_in { SignInAgain, SignInForm }
+import ./source
 
 // Goes around every screen.
 pub view Layout(children: view()) {
@@ -26,13 +26,16 @@ pub view Layout(children: view()) {
 
 // Goes around the screens that need an account.
 pub view Shell(children: view()) in Layout {
-  live me = await Server.account.me()
+  <source.Follow/>
+  if source.is_server {
+    <Frame>children()</Frame>
+  } else if source.failure is some(error) {
+    <Refused error={error}/>
+  }
+}
 
-  // The page forgets a result that nothing is using. This holds on to the binder behind screens
-  // that don't show it, since the server may be gone by the time that the reader comes back.
-  live _contents = await Server.binder.contents()
-
-  task live { await Server.follow_changes() }
+view Frame(children: view()) {
+  live me = source.me
 
   <div class="shell">
     <header>
@@ -75,6 +78,19 @@ view AccountMenu(name: Str) {
     <menus.MenuLink href="/account">"Change password"</menus.MenuLink>
     <menus.MenuItem on.click={Server.sign_out("/")}>"Sign out"</menus.MenuItem>
   </menus.Menu>
+}
+
+// Takes the place of a screen whose query has failed.
+pub view Refused(error: CallError) {
+  <main class="flow narrow">
+    // If a session has just ended, the layout is already offering a sign-in.
+    if error.kind is :signed_out and not Server.session_ended {
+      <SignInForm/>
+    } else {
+      <h1>{error.message}</h1>
+      <a href="/">"Go to the binder"</a>
+    }
+  </main>
 }
 
 // Takes the place of a screen whose subject has been removed.

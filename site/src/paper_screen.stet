@@ -4,14 +4,14 @@ import icons { Icon }
 import locale
 import ../../share/model { System, Task, Workaround }
 import ../../share/review { Failure, single_failures, weak_points }
-import ../../src/binder
 import ./department_filter { DepartmentFilter, is_shown }
 import ./layout { Shell }
 import ./lookup
+import ./source
 import ./workaround_parts { ExampleBadge, Steps }
 
 view PaperScreen(edit department: Text = "") at "/paper" in Shell {
-  live contents = await Server.binder.contents()
+  live contents = source.contents
   live failures = single_failures(@contents.systems)
   live shown = @contents.tasks.filter(it => is_shown(@contents.departments, @department, it))
   var opened = Clock.now()

@@ -1,4 +1,4 @@
-// The admins' list of accounts. For anyone else the query is refused, and they get the error page.
+// The admins' list of accounts.
 import calls
 import fields
 import icons { Icon }
@@ -9,6 +9,7 @@ import widgets/toasts
 import ../../src/departments { ManagedDepartment }
 import ../../src/people { Person, SeenRole }
 import ../../src/roles { Role }
+import ./admin_lists { AdminLists }
 import ./layout { Field, Shell }
 
 table role_label(role: Role) -> Str {
@@ -34,10 +35,10 @@ fn PersonRow.new(person: Person, all: [ManagedDepartment]) -> PersonRow {
   PersonRow { person, role: role_label(person.role), edits: edits.join(", "), status }
 }
 
-view PeopleScreen() at "/people" in Shell {
-  live everyone = await Server.people.list()
-  live all_departments = await Server.departments.list()
-  live rows = @everyone.map(person => PersonRow(person, @all_departments))
+view PeopleScreen() at "/people" in Shell { <AdminLists screen={PeoplePage}/> }
+
+view PeoplePage(everyone: List<Person>, all_departments: List<ManagedDepartment>) {
+  live rows = everyone.map(person => PersonRow(person, all_departments))
   live columns = [
     data_table.column("person.name", "Name"),
     data_table.column("person.email", "Email"),

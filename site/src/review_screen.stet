@@ -2,16 +2,15 @@
 import icons { Icon }
 import ../../share/model { Binder, System }
 import ../../share/review { Finding, review }
-import ../../src/account
-import ../../src/binder
 import ./department_filter { DepartmentFilter, is_shown }
 import ./layout { Shell }
 import ./lookup
+import ./source
 import ./weak_points { WeakPoints }
 
 view ReviewScreen(edit department: Text = "") at "/review" in Shell {
-  live contents = await Server.binder.contents()
-  live me = await Server.account.me()
+  live contents = source.contents
+  live me = source.me
 
   live all_findings = review(@contents.systems, @contents.tasks)
   live findings = @all_findings.filter(it => is_shown(@contents.departments, @department, it.task))

@@ -5,19 +5,18 @@ import router
 import widgets/dialog
 import ../../share/model { Binder, System, Task }
 import ../../share/review { review }
-import ../../src/account
-import ../../src/binder
 import ../../src/systems
 import ./impact { are_linked, impact_of }
 import ./layout { Missing, Shell }
 import ./lookup
+import ./source
 import ./system_badge { SystemBadge }
 import ./system_dialogs { EditSystemDialog }
 import ./system_map { SystemMap }
 
 view SystemScreen(id: Text) at "/systems/{id}" in Shell {
-  live contents = await Server.binder.contents()
-  live me = await Server.account.me()
+  live contents = source.contents
+  live me = source.me
 
   if @contents.systems.first_where(it => it.id == id) is some(system) {
     <SystemPage contents={@contents} system={system} may_edit={@me.may_record_systems}/>

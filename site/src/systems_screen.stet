@@ -5,11 +5,10 @@ import extra/data_table { DataTable }
 import widgets/tabs
 import ../../share/model { Binder, System }
 import ../../share/review { Finding, review }
-import ../../src/account
-import ../../src/binder
 import ./impact { impact_of }
 import ./layout { Shell }
 import ./lookup
+import ./source
 import ./system_badge { SystemBadge }
 import ./system_dialogs { NewSystemDialog }
 import ./system_map { SystemMap }
@@ -20,8 +19,8 @@ table Presentation | label: Str {
 }
 
 view SystemsScreen(edit show: Presentation = :map) at "/systems" in Shell {
-  live contents = await Server.binder.contents()
-  live me = await Server.account.me()
+  live contents = source.contents
+  live me = source.me
   var is_adding = false
 
   <title>"Systems"</title>

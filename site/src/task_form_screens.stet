@@ -4,15 +4,14 @@ import editing { Draft }
 import router
 import ../../share/model { Department, System, Task }
 import ../../share/written_task { WrittenTask }
-import ../../src/account
-import ../../src/binder
 import ../../src/routine_tasks
 import ./layout { Missing, Shell }
+import ./source
 import ./task_fields { EditorNotes, TaskFields, add_workaround }
 
 view NewTaskScreen() at "/tasks/new" in Shell {
-  live contents = await Server.binder.contents()
-  live me = await Server.account.me()
+  live contents = source.contents
+  live me = source.me
   live own = @contents.departments.filter(department => @me.edits.has(department.id))
 
   if @own.is_empty() {
@@ -72,8 +71,8 @@ view NewTaskForm(systems: [System], departments: [Department]) {
 }
 
 view EditTaskScreen(id: Text) at "/tasks/{id}/edit" in Shell {
-  live contents = await Server.binder.contents()
-  live me = await Server.account.me()
+  live contents = source.contents
+  live me = source.me
 
   match @contents.tasks.first_where(it => it.id == id) {
     none => <Missing message="That task isn't in the binder." back="/tasks" label="See all tasks"/>

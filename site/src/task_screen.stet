@@ -4,19 +4,18 @@ import ../../share/advice { is_possible }
 import ../../share/model { Binder, System, Task, Workaround }
 import ../../share/outage { Outage }
 import ../../share/review { review }
-import ../../src/account
-import ../../src/binder
 import ./freshness { freshness_of }
 import ./layout { Missing, Shell }
 import ./lookup
+import ./source
 import ./task_buttons { EditorButtons }
 import ./ticks
 import ./weak_points { WeakPoints }
 import ./workaround_parts { Needs, RuledOut, Steps }
 
 view TaskScreen(id: Text) at "/tasks/{id}" in Shell {
-  live contents = await Server.binder.contents()
-  live me = await Server.account.me()
+  live contents = source.contents
+  live me = source.me
 
   if @contents.tasks.first_where(it => it.id == id) is some(found) {
     <TaskPage contents={@contents} task={found} may_edit={@me.edits.has(found.department_id)}/>

@@ -5,11 +5,10 @@ import locale
 import extra/data_table { DataTable }
 import ../../share/model { Binder }
 import ../../share/review { Finding, review }
-import ../../src/account
-import ../../src/binder
 import ./freshness { Freshness, freshness_of }
 import ./layout { Shell }
 import ./lookup
+import ./source
 
 data TaskRow {
   id: Text,
@@ -37,8 +36,8 @@ fn TaskRow.new(contents: Binder, finding: Finding, now: Moment) -> TaskRow {
 }
 
 view TasksScreen() at "/tasks" in Shell {
-  live contents = await Server.binder.contents()
-  live me = await Server.account.me()
+  live contents = source.contents
+  live me = source.me
   var now = Clock.now()
 
   live rows = review(@contents.systems, @contents.tasks).map(it => TaskRow(@contents, it, @now))

@@ -2,11 +2,10 @@
 import icons { Icon }
 import widgets/dialog
 import ../../share/model { Binder }
-import ../../src/account
 import ../../src/example
+import ./source
 
 pub view Welcome(contents: Binder) {
-  live me = Server.account.me()
   live is_untouched = contents.systems.is_empty() and contents.departments.is_empty()
 
   <main class="flow narrow">
@@ -31,7 +30,7 @@ pub view Welcome(contents: Binder) {
         detail="Each has workarounds, in order of preference."
       />
     </ol>
-    if @is_untouched and @me?.is_admin == true {
+    if @is_untouched and source.me.is_admin {
       <div class="card stack">
         <h2>"Just looking?"</h2>
         <p class="muted">"Fill the binder with a made-up hospital, and try an outage or two."</p>
