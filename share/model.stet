@@ -1,4 +1,5 @@
 // What's in the binder, as both the server and the page know it.
+import json { Json }
 import ./patient_details
 import ./wording { Name, Note, Steps, Title }
 
@@ -75,3 +76,6 @@ pub data Task { key id: Text, department_id: Text, details: TaskDetails, checked
 
 // The systems and the departments are in order of name, and so are each department's tasks.
 pub data Binder { systems: List<System>, departments: List<Department>, tasks: List<Task> }
+
+// A browser stores all of this, as its offline copy.
+pub Binder is Json

@@ -9,6 +9,7 @@ import widgets/floating
 import widgets/menus
 import widgets/toasts
 import widgets/tooltips
+import ./keeper { Keeper }
 import ./sign_in { SignInAgain, SignInForm }
 import ./source
 
@@ -37,6 +38,7 @@ pub view Shell(children: view()) in Layout {
 view Frame(children: view()) {
   live me = source.me
 
+  <Keeper/>
   <div class="shell">
     <header>
       <a class="brand" href="/"><Icon name={icons.book_open_check}/>"Downtime Binder"</a>

@@ -1,0 +1,52 @@
+// The copy of the binder that this browser keeps. It's one file, so it's replaced whole, along with
+// its time, or not at all. Files are stored apart from the ticks. Like those, they belong to one
+// account: Stet erases them when it signs out, and hides them once it hears that the session ended.
+import browser
+import json { Json }
+import page
+import ../../share/model { Binder }
+
+// The server had `contents` at `as_of` or just after. The rest is for drawing the bar.
+pub data OfflineCopy { contents: Binder, as_of: Moment, reader_name: Text, is_admin: Bool }
+
+pub OfflineCopy is Json { is_saved = true }
+
+const file_key = "binder"
+
+// The copy, as this tab last read or wrote it.
+pub var stored: OfflineCopy? = none
+
+// Each write names its file afresh, so a tab can tell if there's been one without reading it all.
+var stored_name: Text? = none
+
+// Brings `stored` up to date with other tabs' writes. Returns false if the browser refuses.
+pub fn load() -> Bool {
+  match await Storage.get_file(file_key) {
+    :failed(_) => return false
+    :missing => (@stored, @stored_name) = (none, none)
+    :found(file) => if @stored_name != Files.name(file) {
+      text = await Files.read_text(file)
+      @stored = if text is some(whole) { json.try_decode<OfflineCopy>(whole) } else { none }
+      @stored_name = Files.name(file)
+    }
+  }
+
+  true
+}
+
+// `fresh` has to have been asked for since the last `load`. It's then at least as new as what that
+// found, whatever the clock says. If another tab has written since, either may be the newer, so
+// this leaves theirs.
+pub fn replace_with(fresh: OfflineCopy) {
+  if not navigator.supports("locks") { return }
+  _ = await navigator.locks.request(file_key, _ => await write_unless_overtaken(fresh)) catch _ {}
+}
+
+fn write_unless_overtaken(fresh: OfflineCopy) {
+  expected = @stored_name
+  if not await load() or @stored_name != expected { return }
+
+  name = page.uuid()
+  file = Files.from_bytes(name, "application/json", json.encode(fresh))
+  if await Storage.set_file(file_key, file) { (@stored, @stored_name) = (fresh, name) }
+}
