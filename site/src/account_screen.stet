@@ -1,8 +1,12 @@
 // A user's own account.
 import ../../src/account
-import ./layout { Field, Shell }
+import ./layout { Field, NeedsServer, Shell }
 
 view AccountScreen() at "/account" in Shell {
+  <NeedsServer name="Change password"><AccountPage/></NeedsServer>
+}
+
+view AccountPage() {
   var is_changed = false
 
   <title>"Your account"</title>

@@ -18,7 +18,8 @@ import ./tasks_screen
 // The server doesn't know a reader's ticks, so it mustn't draw a screen for them. The code comes in
 // one piece, since the network may have failed by the time that another is needed. Leave
 // `erase_unsent_at_sign_out` off, since it also erases the ticks when a session just ends.
-const config = site.Config { render: :in_browser, split_by_screen: false }
+// `offline` has a service worker store the page itself, which holds nothing of the binder.
+const config = site.Config { render: :in_browser, split_by_screen: false, offline: site.Offline {} }
 
 // This takes a screen's place if there's no such address.
 view ErrorPage(error: CallError) at else in Layout { <Refused error={error}/> }

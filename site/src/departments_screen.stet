@@ -8,11 +8,13 @@ import widgets/dialog
 import ../../src/departments { DepartmentDetails, ManagedDepartment }
 import ../../src/people { Person }
 import ./admin_lists { AdminLists }
-import ./layout { Field, Shell }
+import ./layout { Field, NeedsServer, Shell }
 import ./pickers { Picker }
 import ./source
 
-view DepartmentsScreen() at "/departments" in Shell { <AdminLists screen={DepartmentsPage}/> }
+view DepartmentsScreen() at "/departments" in Shell {
+  <NeedsServer name="Departments"><AdminLists screen={DepartmentsPage}/></NeedsServer>
+}
 
 view DepartmentsPage(everyone: List<Person>, all: List<ManagedDepartment>) {
   live contents = source.contents

@@ -10,6 +10,7 @@ import widgets/menus
 import widgets/toasts
 import widgets/tooltips
 import ./keeper { Keeper }
+import ./offline_notice { OfflineNotice }
 import ./sign_in { SignInAgain, SignInForm }
 import ./source
 
@@ -28,15 +29,18 @@ pub view Layout(children: view()) {
 // Goes around the screens that need an account.
 pub view Shell(children: view()) in Layout {
   <source.Follow/>
-  if source.is_server {
-    <Frame>children()</Frame>
-  } else if source.failure is some(error) {
-    <Refused error={error}/>
+
+  // One arm draws both, so that a screen keeps its search when the server comes back.
+  match source.current {
+    :server(_) | :offline(_) => <Frame>children()</Frame>
+    :signed_out => <Refused error={calls.refusal(:signed_out)}/>
+    :nothing => <NoCopy/>
+    :waiting => {}
   }
 }
 
 view Frame(children: view()) {
-  live me = source.me
+  live has_admin_links = source.offline?.is_admin else source.me.is_admin
 
   <Keeper/>
   <div class="shell">
@@ -47,15 +51,18 @@ view Frame(children: view()) {
         <NavLink to="/tasks" icon={icons.clipboard_list} label="Tasks"/>
         <NavLink to="/review" icon={icons.shield_alert} label="Review"/>
         <NavLink to="/systems" icon={icons.network} label="Systems"/>
-        if @me.is_admin {
+        if @has_admin_links {
           <NavLink to="/departments" icon={icons.building_2} label="Departments"/>
           <NavLink to="/people" icon={icons.users} label="People"/>
         }
       </nav>
-      <div class="row"><AccountMenu name={@me.name}/></div>
+      <div class="row"><AccountMenu name={source.me.name}/></div>
     </header>
+    if source.offline is some(it) { <OfflineNotice as_of={it.as_of}/> }
     children()
-    <drafts.UnsavedDrafts/>
+
+    // This would offer to discard an unsaved task, whose form is only waiting for the server.
+    if source.is_server { <drafts.UnsavedDrafts/> }
     <toasts.ToastList/>
     // Below, a tip would cover the next system to tick.
     <tooltips.Tooltips placement={floating.Placement { side: :right, align: :center }}/>
@@ -80,6 +87,30 @@ view AccountMenu(name: Str) {
     <menus.MenuLink href="/account">"Change password"</menus.MenuLink>
     <menus.MenuItem on.click={Server.sign_out("/")}>"Sign out"</menus.MenuItem>
   </menus.Menu>
+}
+
+view NoCopy() {
+  <main class="flow narrow">
+    <h1>"The server can't be reached, and there's no copy to show"</h1>
+    <p><strong>"Use your ward's paper copy, from the downtime box."</strong></p>
+    <p class="muted">
+      "This device only has a copy of the binder while someone is signed in on it. This page will keep trying the server."
+    </p>
+  </main>
+}
+
+// Goes around a screen that the copy can't stand in for.
+pub view NeedsServer(name: Str, children: view()) {
+  if source.is_server {
+    children()
+  } else {
+    <title>{name}</title>
+    <main class="flow narrow">
+      <h1>"{name} needs the server"</h1>
+      <p>"It will open here when the server is back."</p>
+      <a href="/">"Go to the binder"</a>
+    </main>
+  }
 }
 
 // Takes the place of a screen whose query has failed.

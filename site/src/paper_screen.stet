@@ -22,7 +22,7 @@ view PaperScreen(edit department: Text = "") at "/paper" in Shell {
       <hgroup>
         <h1>"Downtime workarounds"</h1>
         <p>
-          "Paper copy of {locale.moment_date(@opened)}. For each task, use the first workaround whose systems are all working. If none is left, tell the person in charge of your area."
+          "Paper copy of {locale.moment_date(source.offline?.as_of else @opened)}. For each task, use the first workaround whose systems are all working. If none is left, tell the person in charge of your area."
         </p>
       </hgroup>
       <div class="row controls">

@@ -10,7 +10,7 @@ import ../../src/departments { ManagedDepartment }
 import ../../src/people { Person, SeenRole }
 import ../../src/roles { Role }
 import ./admin_lists { AdminLists }
-import ./layout { Field, Shell }
+import ./layout { Field, NeedsServer, Shell }
 
 table role_label(role: Role) -> Str {
   :reader     => "Reader"
@@ -35,7 +35,9 @@ fn PersonRow.new(person: Person, all: [ManagedDepartment]) -> PersonRow {
   PersonRow { person, role: role_label(person.role), edits: edits.join(", "), status }
 }
 
-view PeopleScreen() at "/people" in Shell { <AdminLists screen={PeoplePage}/> }
+view PeopleScreen() at "/people" in Shell {
+  <NeedsServer name="People"><AdminLists screen={PeoplePage}/></NeedsServer>
+}
 
 view PeoplePage(everyone: List<Person>, all_departments: List<ManagedDepartment>) {
   live rows = everyone.map(person => PersonRow(person, all_departments))

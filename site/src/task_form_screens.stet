@@ -5,11 +5,15 @@ import router
 import ../../share/model { Department, System, Task }
 import ../../share/written_task { WrittenTask }
 import ../../src/routine_tasks
-import ./layout { Missing, Shell }
+import ./layout { Missing, NeedsServer, Shell }
 import ./source
 import ./task_fields { EditorNotes, TaskFields, add_workaround }
 
 view NewTaskScreen() at "/tasks/new" in Shell {
+  <NeedsServer name="The task form"><NewTaskPage/></NeedsServer>
+}
+
+view NewTaskPage() {
   live contents = source.contents
   live me = source.me
   live own = @contents.departments.filter(department => @me.edits.has(department.id))
@@ -71,6 +75,10 @@ view NewTaskForm(systems: [System], departments: [Department]) {
 }
 
 view EditTaskScreen(id: Text) at "/tasks/{id}/edit" in Shell {
+  <NeedsServer name="The task form"><EditTaskPage id={id}/></NeedsServer>
+}
+
+view EditTaskPage(id: Text) {
   live contents = source.contents
   live me = source.me
 

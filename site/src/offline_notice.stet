@@ -1,0 +1,28 @@
+// Says that a screen is drawn from the copy, and how old that is. It's printed too.
+import icons { Icon }
+import locale
+
+// This goes above every such screen, in `Shell`.
+pub view OfflineNotice(as_of: Moment) {
+  var now = Clock.now()
+  live is_old = @now - as_of > 24h * 7
+
+  task tell_the_time {
+    loop {
+      await sleep(30s)
+      @now = Clock.now()
+    }
+  }
+
+  <div class="offline-notice" class.old={@is_old} role={if @is_old { "alert" } else { "status" }}>
+    <Icon name={if @is_old { icons.triangle_alert } else { icons.cloud_off }}/>
+    <p>
+      <strong>
+        "Offline copy, as of {locale.date_time(as_of)}"
+        if @is_old { ", over a week old" }
+        "."
+      </strong>
+      <span>" The server can't be reached. Ticks still work, but nothing can be changed."</span>
+    </p>
+  </div>
+}
