@@ -1,14 +1,13 @@
 // What the screens share.
-import avatar { Avatar }
 import calls { CallError }
 import drafts
 import icons { Icon }
 import router
 import widgets/dialog
 import widgets/floating
-import widgets/menus
 import widgets/toasts
 import widgets/tooltips
+import ./account_menu { AccountMenu }
 import ./keeper { Keeper }
 import ./offline_notice { OfflineNotice }
 import ./sign_in { SignInAgain, SignInForm }
@@ -76,17 +75,6 @@ view NavLink(to: Href, icon: icons.Drawing, label: Str) {
   <a href={to} aria-current={if @is_current { "page" }}>
     <Icon name={icon}/>{label}
   </a>
-}
-
-view AccountMenu(name: Str) {
-  <menus.Menu class="ghost" aria-label="Account">
-    view label() {
-      <Avatar name={name}/>
-      <span class="account-name">{name}</span>
-    }
-    <menus.MenuLink href="/account">"Change password"</menus.MenuLink>
-    <menus.MenuItem on.click={Server.sign_out("/")}>"Sign out"</menus.MenuItem>
-  </menus.Menu>
 }
 
 view NoCopy() {

@@ -1,0 +1,52 @@
+// The menu at the end of the bar.
+import avatar { Avatar }
+import widgets/dialog
+import widgets/menus
+import ../../src/account
+import ./source
+
+pub view AccountMenu(name: Str) {
+  var is_warning = false
+
+  // Signing out erases the copy, and nobody can sign in for another without the server.
+  action sign_out() {
+    skip if running
+
+    if await is_server_there() { Server.sign_out("/") } else { @is_warning = true }
+  }
+
+  <menus.Menu class="ghost" aria-label="Account">
+    view label() {
+      <Avatar name={name}/>
+      <span class="account-name">{name}</span>
+    }
+    <menus.MenuLink href="/account">"Change password"</menus.MenuLink>
+    <menus.MenuItem on.click={sign_out()}>"Sign out"</menus.MenuItem>
+  </menus.Menu>
+  if @is_warning {
+    <dialog.AlertDialog aria-label="Sign out with no server?" on.close={@is_warning = false}>
+      <h2>"Sign out with no server?"</h2>
+      <p>
+        "This erases the offline copy and your ticks. The binder can't be opened again on this device until the server is back."
+      </p>
+      <footer>
+        <button autofocus on.click={@is_warning = false}>"Cancel"</button>
+        <button class="danger" on.click={Server.sign_out("/")}>"Sign out anyway"</button>
+      </footer>
+    </dialog.AlertDialog>
+  }
+}
+
+// An open binder may not have noticed yet that its server has gone, so this asks.
+fn is_server_there() -> Bool {
+  source.is_server and await race(
+    () => {
+      _ = await Server.account.me() catch error { return error.kind is :signed_out }
+      true
+    },
+    () => {
+      await sleep(1500ms)
+      false
+    },
+  )
+}
