@@ -18,7 +18,8 @@ limits site
   // that save something on the server.
   only site/src/binder_screen, site/src/tick_list, site/src/task_screen may use site/src/ticks.stet
   only site/src/ticks may use storage.slot
-  only site/src/offline_copy may use Storage.set_file
+  // stored_page only looks in the service worker's cache, but the browser has one port for all of that.
+  only site/src/offline_copy, site/src/stored_page may use Storage.set_file
   only site/src/account_screen, site/src/departments_screen, site/src/people_screen, site/src/reset_screens, site/src/sign_in, site/src/system_dialogs, site/src/system_screen, site/src/task_buttons, site/src/task_form_screens, site/src/welcome may use Server.mutations
 
 ui site/

@@ -1,6 +1,6 @@
 // What a browser stores while it's connected.
 import json { Json }
-import test_tabs { BrowserTab, open_tab }
+import test_tabs { BrowserTab, css, open_tab }
 import server/scenarios { TestClient, becomes_true, move_clock, wait }
 import ../share/model { Binder }
 import ./account { sign_in_by_form }
@@ -102,8 +102,14 @@ test "a failed update leaves the last whole copy with its own time, until there'
     _ = add_system(admin, "Fax")
     wait(3m)
     expect tab.is_visible("Fax") and stored_copy(tab) == before and before is not none
+    expect tab.texts(css(".readiness"))
+      == ["This device can't keep a current copy. Its storage may be full or blocked."]
     tab.set_storage_full(false)
     expect becomes_true(10s, () => is_current(tab, admin))
+
+    // A scene has no service worker, so only test/no_server.py sees a device that's ready.
+    expect tab.texts(css(".readiness"))
+      == ["This device can't keep a current copy. Its browser won't store this page."]
   })
 }
 

@@ -11,6 +11,7 @@ import ./advice_row { AdviceRow, Standing, standing_of }
 import ./department_filter { DepartmentFilter, is_shown }
 import ./layout { Shell }
 import ./lookup
+import ./readiness { ReadinessLine }
 import ./source
 import ./tick_list { TickList }
 import ./ticks
@@ -39,7 +40,10 @@ view Reader(contents: Binder, edit department: Text) {
     </aside>
     <div class="stack">
       <header class="row">
-        <h1>"What to do now"</h1>
+        <hgroup>
+          <h1>"What to do now"</h1>
+          <ReadinessLine/>
+        </hgroup>
         <a class="button ghost end" href="/paper?department={@department}">
           <Icon name={icons.printer}/>"Paper copy"
         </a>

@@ -5,6 +5,7 @@ import ../../src/account { Me }
 import ../../src/binder
 import ./offline_copy { OfflineCopy }
 import ./source
+import ./stored_page { PageState }
 
 // A change has to reach the copy within ten seconds.
 const pause = 4s
@@ -23,6 +24,11 @@ fn is_up_to_date(stored: OfflineCopy?, contents: Binder, me: Me, now: Moment) ->
     and it.as_of <= now < it.as_of + renew_after
 }
 
+// How the last round went: whether the browser refused the copy, or the server didn't answer.
+pub var is_refused = false
+pub var is_unanswered = false
+pub var page = PageState.on_its_way
+
 // Does its work for as long as it's drawn.
 pub view Keeper() {
   task keep {
@@ -32,6 +38,7 @@ pub view Keeper() {
       shown = source.contents
       await update()
       await sleep(1s)
+      @page = await stored_page.state()
       await race(() => await sleep(pause - 1s), () => await until source.contents != shown)
     }
   }
@@ -39,19 +46,28 @@ pub view Keeper() {
 
 // What's on the screen only says when to ask. It's never stored, since it may have fallen behind.
 fn update() {
-  if not await offline_copy.load() { return }
+  if not await offline_copy.load() {
+    (@is_refused, @is_unanswered) = (true, false)
+    return
+  }
 
   // A hidden tab isn't told of changes.
   asked_at = Clock.now()
-  if tab.visible and is_up_to_date(offline_copy.stored, source.contents, source.me, asked_at) {
+  is_following = tab.visible and not @is_unanswered
+  if is_following and is_up_to_date(offline_copy.stored, source.contents, source.me, asked_at) {
+    @is_refused = false
     return
   }
 
   (contents, me) = await all(() => await Server.binder.contents(), () => await Server.account.me())
-    catch _ { return }
+    catch _ {
+      @is_unanswered = true
+      return
+    }
 
+  @is_unanswered = false
   if contents != source.contents or me != source.me { Server.refresh() }
-  if not is_up_to_date(offline_copy.stored, contents, me, asked_at) {
-    await offline_copy.replace_with(copy_of(contents, me, asked_at))
-  }
+  is_kept = is_up_to_date(offline_copy.stored, contents, me, asked_at)
+    or await offline_copy.replace_with(copy_of(contents, me, asked_at))
+  @is_refused = not is_kept
 }

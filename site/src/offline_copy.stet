@@ -36,10 +36,12 @@ pub fn load() -> Bool {
 
 // `fresh` has to have been asked for since the last `load`. It's then at least as new as what that
 // found, whatever the clock says. If another tab has written since, either may be the newer, so
-// this leaves theirs.
-pub fn replace_with(fresh: OfflineCopy) {
-  if not navigator.supports("locks") { return }
+// this leaves theirs. It returns false if the browser refuses, and so neither was written.
+pub fn replace_with(fresh: OfflineCopy) -> Bool {
+  if not navigator.supports("locks") { return false }
+  before = @stored_name
   _ = await navigator.locks.request(file_key, _ => await write_unless_overtaken(fresh)) catch _ {}
+  @stored_name != before
 }
 
 fn write_unless_overtaken(fresh: OfflineCopy) {

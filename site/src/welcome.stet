@@ -3,6 +3,7 @@ import icons { Icon }
 import widgets/dialog
 import ../../share/model { Binder }
 import ../../src/example
+import ./readiness { ReadinessLine }
 import ./source
 
 pub view Welcome(contents: Binder) {
@@ -12,6 +13,7 @@ pub view Welcome(contents: Binder) {
     <hgroup>
       <h1>"The binder has no tasks yet"</h1>
       <p>"Once it does, you can tick what's down here, and see what to do instead."</p>
+      <ReadinessLine/>
     </hgroup>
     <ol class="list">
       <Stage
