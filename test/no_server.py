@@ -1,0 +1,271 @@
+#!/usr/bin/env python3
+"""Opens the built binder in Chromium while its server is stopped, failing or silent."""
+import concurrent.futures
+import contextlib
+import json
+import os
+import socket
+import subprocess
+import threading
+import time
+import urllib.request
+
+import chromium
+from large_binder import ordinary_task
+
+PASSWORD = "a-long-password"
+READY = "Ready for an outage on this device"
+UNABLE = "This device can't keep a current copy"
+OFFLINE = "Offline copy, as of"
+NO_COPY = "there's no copy to show"
+SIGN_IN = "Forgot your password?"
+
+
+class Server:
+    """Has the example, and three accounts. They're all admins, since an invitation needs mail."""
+
+    def __init__(self, port):
+        self.port, self.url = port, f"http://127.0.0.1:{port}"
+        self.client = urllib.request.build_opener(urllib.request.HTTPCookieProcessor())
+
+    def __enter__(self):
+        for name in ("rae", "sam"):
+            self.start(name)
+            self.stop()
+        self.start()
+        self.call("account/sign_in", email="admin@example.com", password=PASSWORD)
+        self.call("example/load")
+        return self
+
+    def __exit__(self, *_):
+        self.stop()
+
+    def start(self, admin="admin"):
+        settings = {"PORT": str(self.port), "DATA": f"data-{self.port}"}
+        settings |= {"ADMIN_EMAIL": f"{admin}@example.com", "ADMIN_PASSWORD": PASSWORD}
+        with open(f"server-{self.port}.log", "a") as log:
+            program, env = [os.environ["PROGRAM"]], os.environ | settings
+            self.process = subprocess.Popen(program, env=env, stdout=log, stderr=log)
+        for _ in range(300):
+            with contextlib.suppress(OSError):
+                return self.client.open(f"{self.url}/healthz", timeout=5).close()
+            time.sleep(0.1)
+        self.stop()
+        raise OSError("the server didn't start")
+
+    def stop(self):
+        self.process.kill()
+        self.process.wait()
+
+    def call(self, path, **arguments):
+        headers = {"Content-Type": "application/json", "Origin": self.url}
+        body = json.dumps(arguments).encode()
+        request = urllib.request.Request(f"{self.url}/_calls/{path}", body, headers)
+        with self.client.open(request, timeout=30) as reply:
+            return json.load(reply)
+
+    def browser(self, name):
+        return chromium.Browser(f"browser-{self.port}-{name}")
+
+    @contextlib.contextmanager
+    def stand_in(self, reply):
+        """Gives every request this reply. Its connections stay open, and silent, once it has gone."""
+        self.held, is_over = [], threading.Event()
+
+        def serve():
+            while not is_over.is_set():
+                with contextlib.suppress(OSError):
+                    connection = listener.accept()[0]
+                    self.held.append(connection)
+                    connection.settimeout(0.2)
+                    connection.recv(65536)
+                    connection.sendall(reply)
+
+        with socket.create_server(("127.0.0.1", self.port)) as listener:
+            listener.settimeout(0.1)
+            thread = threading.Thread(target=serve)
+            thread.start()
+            try:
+                yield
+            finally:
+                is_over.set()
+                thread.join()
+
+
+BAD_GATEWAY = b"HTTP/1.1 502 Bad Gateway\r\nContent-Length: 4\r\nConnection: close\r\n\r\nOops"
+SILENCE = b""
+
+
+def sign_in(tab, name, then=READY):
+    tab.wait_for(SIGN_IN)
+    tab.type("email", f"{name}@example.com")
+    tab.type("password", PASSWORD)
+    tab.click("Sign in")
+    tab.wait_for(then, 30)
+
+
+def open_in_time(browser, url, words):
+    began = time.monotonic()
+    tab = browser.open(url)
+    tab.wait_for(words)
+    took = time.monotonic() - began
+    assert took < 10, f"{url} took {took:.1f} seconds"
+    return tab
+
+
+def counts(tab):
+    return [int(it) for it in tab.texts(".counts strong")]
+
+
+def notice(tab):
+    return tab.texts(".offline-notice strong")
+
+
+def stored_copies(tab):
+    """Counts the copies on the device, whoever they belong to."""
+    return tab.run("""(async () => {
+      const result = request => new Promise(done => request.onsuccess = () => done(request.result))
+      let count = 0
+      for (const { name } of await indexedDB.databases()) {
+        const database = await result(indexedDB.open(name))
+        for (const store of database.objectStoreNames)
+          count += await result(database.transaction(store).objectStore(store).count("binder"))
+        database.close()
+      }
+      return count
+    })()""")
+
+
+def a_restarted_browser_opens_the_copy_until_the_server_is_back(server):
+    contents = server.call("binder/contents")
+    porter = next(it["id"] for it in contents["tasks"] if it["details"]["title"] == "Reach a porter")
+    with server.browser("rae") as browser:
+        sign_in(browser.open(f"{server.url}/review"), "rae", then="Where would a single failure")
+        time.sleep(10)
+
+    was = next(it["details"] for it in contents["systems"] if it["id"] == "red-phones")
+    change = {"was": was, "now": was | {"relies_on": ["network"]}}
+    server.call("systems/update", id="red-phones", change=change)
+    server.stop()
+    with server.browser("rae") as browser:
+        tab = open_in_time(browser, server.url, OFFLINE)
+        tab.click("Hospital network")
+        tab.wait_for("13 other systems")
+        assert counts(tab) == [2, 6, 2] and READY not in tab.text()
+
+        with server.stand_in(BAD_GATEWAY):
+            task = open_in_time(browser, f"{server.url}/tasks/{porter}", OFFLINE)
+            assert len(task.texts(".ruled-out")) == 2
+        with server.stand_in(SILENCE):
+            paper = open_in_time(browser, f"{server.url}/paper", OFFLINE)
+            assert len(paper.texts("h3")) == 10 and notice(paper) == notice(tab)
+            open_in_time(browser, f"{server.url}/people", "People needs the server")
+
+        server.start()
+        tab.send("Page.bringToFront")
+        tab.wait_for(READY, 60)
+        assert counts(tab) == [2, 4, 4] and notice(tab) == []
+        server.stop()
+        tab.wait_until(lambda: READY not in tab.text(), 20)
+        assert counts(open_in_time(browser, server.url, OFFLINE)) == [2, 4, 4]
+
+
+def a_copy_is_erased_by_a_sign_out_and_by_another_sign_in(server):
+    with server.browser("ward") as browser:
+        tab = browser.open(server.url)
+        sign_in(tab, "rae")
+        tab.click("Review")
+        server.stop()
+        tab.visit(server.url)
+        tab.wait_for(OFFLINE)
+        assert stored_copies(tab) == 1
+        for label in ("Account", "Sign out", "Sign out anyway"):
+            tab.click(label)
+        tab.wait_for(NO_COPY, 20)
+        assert stored_copies(tab) == 0
+        tab.run("history.back()")
+        time.sleep(1)
+        tab.wait_for(NO_COPY)
+
+        server.start()
+        sign_in(browser.open(server.url), "sam")
+
+    sam = next(it["id"] for it in server.call("people/list") if it["email"] == "sam@example.com")
+    server.call("people/set_disabled", id=sam, is_disabled=True)
+    server.stop()
+    with server.browser("ward") as browser:
+        tab = open_in_time(browser, server.url, OFFLINE)
+        server.start()
+        tab.wait_for(SIGN_IN, 60)
+        assert "Hospital network" not in tab.text()
+        server.stop()
+        tab = open_in_time(browser, server.url, NO_COPY)
+
+        server.start()
+        tab.wait_for(SIGN_IN, 60)
+        sign_in(tab, "rae")
+        assert stored_copies(tab) == 1
+
+
+def grow_to_200_systems_and_600_tasks(server):
+    contents = server.call("binder/contents")
+    ids = [it["id"] for it in contents["systems"]]
+    for n in range(len(ids), 200):
+        details = {"name": f"System {n}", "kind": "clinical", "relies_on": [ids[n // 3], ids[n // 7]]}
+        ids.append(server.call("systems/add", details=details))
+    for n in range(len(contents["tasks"]), 600):
+        department = contents["departments"][n % 5]["id"]
+        server.call("routine_tasks/add", department_id=department, written=ordinary_task(n, ids))
+
+
+def a_full_browser_keeps_its_last_copy_and_its_ticks(server):
+    with server.browser("rae") as browser:
+        sign_in(browser.open(server.url), "rae")
+
+    # Chromium remembers for a while that it had room, so it's given none from its start.
+    with server.browser("rae") as full, server.browser("sam") as roomy:
+        full.open("about:blank").send("Storage.overrideQuotaForOrigin", origin=server.url, quotaSize=1)
+        rae, sam = full.open(server.url), roomy.open(server.url)
+        grow_to_200_systems_and_600_tasks(server)
+        rae.wait_until(lambda: sum(counts(rae)) == 600 and UNABLE in rae.text(), 30)
+        assert READY not in rae.text()
+        rae.click("Hospital network")
+        sign_in(sam, "sam")
+
+        server.stop()
+        rae = open_in_time(full, server.url, OFFLINE)
+        assert len(rae.texts(".tick")) == 20 and counts(rae) == [2, 6, 2]
+        with server.stand_in(SILENCE):
+            sam = open_in_time(roomy, server.url, OFFLINE)
+            assert len(sam.texts(".tick")) == 200 and counts(sam) == [600, 0, 0]
+
+
+def a_browser_that_has_lost_the_page_is_not_ready(server):
+    with server.browser("rae") as browser:
+        tab = browser.open(server.url)
+        sign_in(tab, "rae")
+        tab.run("caches.keys().then(names => Promise.all(names.map(it => caches.delete(it))))")
+        tab.wait_for(UNABLE)
+        assert READY not in tab.text()
+
+
+def play(story, port):
+    with Server(port) as server:
+        story(server)
+
+
+if __name__ == "__main__":
+    if not chromium.find():
+        with open(os.environ["SKIP_FILE"], "w") as reason:
+            reason.write("Chromium isn't installed")
+        raise SystemExit
+
+    stories = [
+        a_restarted_browser_opens_the_copy_until_the_server_is_back,
+        a_copy_is_erased_by_a_sign_out_and_by_another_sign_in,
+        a_full_browser_keeps_its_last_copy_and_its_ticks,
+        a_browser_that_has_lost_the_page_is_not_ready,
+    ]
+    first_port = int(os.environ["PORT"])
+    with concurrent.futures.ThreadPoolExecutor(len(stories)) as threads:
+        list(threads.map(play, stories, range(first_port, first_port + len(stories))))
