@@ -14,6 +14,9 @@
 @media (max-width: 70rem) { .account-name { display: none } }
 @media (48rem < width <= 64rem) { .shell > header > nav svg { display: none } }
 
+/* What sticks below the bar has to clear an offline copy's notice too. */
+.offline-notice + main { --look-bars: calc(var(--control-height) + 3.75rem) }
+
 /* These are all laid out with gaps. */
 .divider > h2, .sheet :is(h3, h4, p) { margin: 0 }
 

@@ -87,6 +87,27 @@ test "the paper copy prints the copy's time, and not the day that it's printed" 
   })
 }
 
+test "the copy's time stays in sight on a scrolled screen, and nothing covers the links" {
+  play(() => {
+    (_, tab) = (with_example(), reader_tab("rae"))
+    tab.resize(each(390, 1_280), 800)
+    reload_offline(tab)
+    tab.scroll_by(css("h1"), 0.0, 900.0)
+    wait(30s)
+    (bar, box) =
+      (tab.bounding_box(css(".shell > header")), tab.bounding_box(css(".offline-notice")))
+    expect tab.bounding_box(css("h1")).y < 0.0 and (box.y - bar.height).abs() < 1.0
+    expect not tab.screen().contains("couldn't be brought up to date")
+
+    // A binder that's current again says so as usual, if it loses its server once more.
+    tab.set_network(:ok)
+    expect becomes_true(1m, () => notice(tab) == [])
+    tab.set_network(:offline)
+    expect becomes_true(1m, () => tab.screen().contains("couldn't be brought up to date"))
+    expect notice(tab) == []
+  })
+}
+
 test "a copy is as of when it was last known to be current, warns after a week, and never expires" {
   set_time_limit(2m)
   play(() => {

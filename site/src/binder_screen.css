@@ -1,6 +1,8 @@
 .reader { display: flex; align-items: start; gap: 1.5rem; width: 100%; max-width: 75rem; margin-inline: auto; padding: 0 2rem 0 1.5rem }
 .reader > .stack { flex: 1; min-width: 0; --gap: 1.1rem; padding-block: 1.5rem 4rem }
 aside { flex: 0 0 17rem; position: sticky; top: var(--look-bars); max-height: calc(100dvh - var(--look-bars)); padding-block: 1.75rem; overflow-y: auto; scrollbar-width: thin }
+header { align-items: start }
+hgroup { flex: 1 1 12rem }
 h1 { margin: 0 }
 .done { position: sticky; bottom: 0; width: 100%; margin-top: 1rem; box-shadow: 0 1.5rem 0 1.5rem var(--card), 0 0 0 .6rem var(--card) }
 

@@ -1,6 +1,7 @@
 // Says that a screen is drawn from the copy, and how old that is. It's printed too.
 import icons { Icon }
 import locale
+import notices
 
 // This goes above every such screen, in `Shell`.
 pub view OfflineNotice(as_of: Moment) {
@@ -12,6 +13,13 @@ pub view OfflineNotice(as_of: Moment) {
       await sleep(30s)
       @now = Clock.now()
     }
+  }
+
+  // Stet's own notice of the outage says less, and covers a phone's links.
+  task dismiss_the_other {
+    run while notices.all.first_where(it => it.kind is :out_of_date and not it.is_page_out_of_date) is some(other)
+
+    other.choose(:dismiss)
   }
 
   <div class="offline-notice" class.old={@is_old} role={if @is_old { "alert" } else { "status" }}>
