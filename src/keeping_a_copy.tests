@@ -6,7 +6,6 @@ import ../share/model { Binder }
 import ./account { sign_in_by_form }
 import ./example { with_example }
 import ./main { play }
-import ./people { invited }
 import ./systems { add_system }
 import ./binder
 

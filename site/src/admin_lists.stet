@@ -19,5 +19,7 @@ pub view AdminLists(screen: view(List<Person>, List<ManagedDepartment>)) {
     screen(listed, managed)
   } else if @failure is some(error) {
     <Refused error={error}/>
+  } else {
+    <main class="flow"><p class="muted">"Waiting for the server…"</p></main>
   }
 }

@@ -1,4 +1,5 @@
 // Keeps this browser's copy of the binder current.
+import notices
 import tab
 import ../../share/model { Binder }
 import ../../src/account { Me }
@@ -26,8 +27,10 @@ fn is_up_to_date(stored: OfflineCopy?, contents: Binder, me: Me, now: Moment) ->
 
 // How the last round went: whether the browser refused the copy, or the server didn't answer.
 pub var is_refused = false
-pub var is_unanswered = false
+var is_unanswered = false
 pub var page = PageState.on_its_way
+
+pub live is_cut_off = @is_unanswered or notices.all.any(it => it.kind is :out_of_date)
 
 // Does its work for as long as it's drawn.
 pub view Keeper() {
@@ -53,17 +56,19 @@ fn update() {
 
   // A hidden tab isn't told of changes.
   asked_at = Clock.now()
-  is_following = tab.visible and not @is_unanswered
+  is_following = tab.visible and not @is_cut_off
   if is_following and is_up_to_date(offline_copy.stored, source.contents, source.me, asked_at) {
     @is_refused = false
     return
   }
 
-  (contents, me) = await all(() => await Server.binder.contents(), () => await Server.account.me())
-    catch _ {
-      @is_unanswered = true
-      return
-    }
+  (contents, me) = await all(
+    () => await Server.binder.contents(),
+    () => await Server.account.me(),
+  ) catch _ {
+    @is_unanswered = true
+    return
+  }
 
   @is_unanswered = false
   if contents != source.contents or me != source.me { Server.refresh() }

@@ -17,7 +17,8 @@ pub view OfflineNotice(as_of: Moment) {
 
   // Stet's own notice of the outage says less, and covers a phone's links.
   task dismiss_the_other {
-    run while notices.all.first_where(it => it.kind is :out_of_date and not it.is_page_out_of_date) is some(other)
+    run while notices.all.first_where(it => it.kind is :out_of_date and not it.is_page_out_of_date)
+      is some(other)
 
     other.choose(:dismiss)
   }

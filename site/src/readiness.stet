@@ -1,6 +1,5 @@
 // Tells a ward beforehand whether this device would open the binder with no server.
 import icons { Icon }
-import notices
 import ../../share/model { Binder }
 import ./keeper
 import ./offline_copy { OfflineCopy }
@@ -29,9 +28,7 @@ fn readiness_of(
 }
 
 pub view ReadinessLine() {
-  live is_connected = source.is_server
-    and not keeper.is_unanswered
-    and not notices.all.any(it => it.kind is :out_of_date)
+  live is_connected = source.is_server and not keeper.is_cut_off
   live readiness = readiness_of(
     if @is_connected { source.contents } else { none },
     offline_copy.stored,

@@ -53,7 +53,9 @@ var answer: Answer? = none
 var was_refused = false
 var delay = Delay.brief
 
-pub live current = choose(@answer, offline_copy.stored, @was_refused or Server.session_ended, @delay)
+pub live current =
+  choose(@answer, offline_copy.stored, @was_refused or Server.session_ended, @delay)
+
 pub live contents = contents_of(@current)
 pub live me = me_of(@current)
 pub live is_server = @current is :server(_)
