@@ -1,7 +1,7 @@
 # Notes
 
 ## Open questions
-None.
+- **Is 347 days long enough for "never expires"?** The page knows whose copy and ticks to open by a cookie of Stet's, which lasts that long from the last sign-in. A browser that has had no server for longer says that it has no copy. The alternative is to store the copy for the whole device, where only this app's own code would keep it from the next account.
 
 ## Rules that must always hold
 1. A workaround is never offered if it needs a system that is down, directly or through any number of other systems.
@@ -47,7 +47,8 @@ None.
 - A binder that's opened from the copy offers no change and queues none. The task forms, People, Departments and Change password say that they need the server, and an unsaved task waits.
 - Within a minute of the server's return the current binder replaces the copy, with no reload, and the reader keeps their ticks, screen and search.
 - A copy belongs to one account in one browser. Signing out erases it, even with no server, and so does another account's signing in. Once the browser has heard that the session ended, it doesn't open until that account signs in again.
-- With no server, Sign out first warns that the binder can't be opened again until the server is back, and can be canceled.
+- With no server, Sign out first warns that the binder can't be opened again until the server is back, and can be canceled. A server that takes over a second and a half to answer counts as gone for that.
+- A server that takes over two seconds to answer as the page opens counts as silent, so the copy shows until it does.
 - The connected reader's screen says "Ready for an outage on this device" only once a reload with no server would show the current binder. If the browser can't keep that, the screen says so instead.
 - A workaround that the ticks rule out is shown struck through, with the reason and without its steps. The review, the task editor and the paper copy ignore ticks.
 - When no workaround is left, the reader is told to go to the person in charge of their area. An editor can't word that, since it might then need a system that nobody has recorded.

@@ -22,7 +22,6 @@ fn cut_off(tab: BrowserTab, cut: Cut) {
 
 fn check_binder_works(tab: BrowserTab) {
   tab.click("Binder")
-  wait(10s)  // The page tries the server before it draws from what it has.
   expect tab.is_visible("What to do now")
   tab.click("Hospital network")
   expect offered(tab, "Reach a porter") == "Radio the porters' lodge"

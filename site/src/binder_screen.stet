@@ -1,4 +1,4 @@
-// The reader's screen. Once it has loaded, nothing on it needs the server.
+// The reader's screen. Nothing on it needs the server.
 import icons { Icon }
 import locale
 import text_search
