@@ -1,7 +1,8 @@
 # Notes
 
 ## Open questions
-- **Is 347 days long enough for "never expires"?** The page knows whose copy and ticks to open by a cookie of Stet's, which lasts that long from the last sign-in. A browser that has had no server for longer says that it has no copy. The alternative is to store the copy for the whole device, where only this app's own code would keep it from the next account.
+- **What should Remove the example do with an example system that something of ours needs?** Say that a task was marked Still correct, and needs Pagers. Removing Pagers would break rule 8, and taking it off the task would alter what's ours. So it stays, still labeled, with all that it relies on, and the rest goes. The alternative is to remove nothing until it's free.
+- **May an admin remove the example's tasks from a department that they don't edit?** Rule 5 says no, so those tasks stay, with the systems that they need, and the rest goes. Whoever loaded the example edits all five departments, and another admin can make themselves an editor on the same screen. The alternative is an exception to rule 5 for tasks that are labeled Example.
 
 ## Rules that must always hold
 1. A workaround is never offered if it needs a system that is down, directly or through any number of other systems.
@@ -19,6 +20,8 @@
 13. A session's ending never by itself loses a reader's ticks, and nobody else sees them.
 14. A copy is always one whole binder, as the server once had it, and is never shown without its time. Rules 1 to 3 hold for it too.
 15. Nobody is shown another account's copy, or a copy after signing out.
+16. Removing the example never removes or alters a department, or a task or system that isn't labeled Example.
+17. Removing the example is a single change, so no reader, copy or restart ever finds it partway through.
 
 ## Who may do what
 | Person | May |
@@ -26,10 +29,11 @@
 | Reader, which is everyone who is signed in | Read all of the binder and its review, tick what is down, and print a paper copy |
 | Editor, who is anyone that a department lists | Also add, change, confirm and remove that department's tasks |
 | Technical staff | Also add, change and remove systems |
-| Admin | Also do what technical staff do, invite and disable people, give roles, manage departments, and load the example |
+| Admin | Also do what technical staff do, invite and disable people, give roles, manage departments, and load and remove the example |
 
 ## Settled by the owner
 - Browsers keep a copy of the binder. Until a browser hears that its session has ended or its account was disabled, its copy opens.
+- It's enough that a copy lasts 347 days from the last sign-in. The other limits that README.md gives for it are accepted too.
 - The screen for patient details, its labels and the warning to editors are enough. Text that's already saved stays visible.
 - A session ends 30 days after signing in, or when its account signs in on a 21st browser.
 - Nobody may sign up, so an admin invites each person. The binder's size therefore needs no limit.
@@ -43,7 +47,7 @@
 - While the server can't be reached, an open binder says that it's out of date, and goes on using what it last had. A save that's waiting doesn't stop its links from working, though a dialog can't be closed in the first 30 seconds of its save.
 - While someone is signed in and connected, on any screen, their browser keeps a copy of the whole binder, unasked. It follows a change within ten seconds, and a tab that has fallen behind never puts back an older one. A failed update leaves the last whole copy with its own time, and a copy never crowds out the ticks.
 - If the server is unreachable, failing or silent as the page opens, the copy is shown within ten seconds. That covers the reader's screen, Tasks, Review, Systems, each task and system, and the paper copy, with the same ticks. With no copy, the page says so and points to the ward's paper copy.
-- Each screen that's drawn from the copy, and a paper copy that's printed from it, says "Offline copy, as of" the time when this browser last knew it to be current. That's at most five minutes early, and never late. After seven days it adds "over a week old", as a warning, and it never expires.
+- Each screen that's drawn from the copy, and a paper copy that's printed from it, says "Offline copy, as of" the time when this browser last knew it to be current. That's at most five minutes early, and never late. After seven days it adds "over a week old", as a warning, and it still opens.
 - A binder that's opened from the copy offers no change and queues none. The task forms, People, Departments and Change password say that they need the server, and an unsaved task waits.
 - Within a minute of the server's return the current binder replaces the copy, with no reload, and the reader keeps their ticks, screen and search.
 - A copy belongs to one account in one browser. Signing out erases it, even with no server, and so does another account's signing in. Once the browser has heard that the session ended, it doesn't open until that account signs in again.
@@ -61,6 +65,9 @@
 - A department can only be removed once it has no tasks.
 - A change of role is refused if another admin has changed that role since it was shown.
 - Disabling someone, or withdrawing their invitation, takes them off every department. A disabled person can't be made an editor.
-- The example only loads into a binder that has no systems and no departments. It makes that admin an editor of its departments, and each of its tasks is labeled Example until an editor saves or confirms it. It can only be removed one item at a time.
+- The example only loads into a binder that has no systems and no departments. It makes that admin an editor of its departments, and each of its tasks is labeled Example until an editor saves or confirms it.
+- While any task or system is labeled Example, Departments offers admins Remove the example, which needs the server. It first asks, giving how many tasks and systems will go, and then says how many went. Departments and their editors stay. If nothing is labeled by then, it says so and changes nothing.
+- That removes all that's labeled, except the tasks of departments that the admin doesn't edit, and the systems that anything which stays still needs, however indirectly. The screen and the question say what stays, and why.
+- If less can go than when the question was asked, the rest still goes. If anything would go that the question didn't count, as when the example has been loaded again, nothing does, and the admin is told to press again.
 - Each system that the example loads is labeled Example in the list, on the map, on its own screen, and wherever it's picked or ticked. The label goes when technical staff or an admin save that system, even unchanged, and at no other time. It changes no answer, and a system that an earlier release loaded has none.
 - An unsaved task is kept on its editor's device until they save it or cancel, or nobody has opened it for six months. A system that was typed but not picked isn't kept with it.
