@@ -2,6 +2,7 @@ import calls { Edit, Seen }
 import server/access_test { Customer }
 import server/scenarios { TestClient, anonymous }
 import server/two_worlds
+import ../share/example_removal { Removal }
 import ../share/model { SystemDetails }
 import ../share/wording { Name, Title }
 import ../share/written_task { WrittenTask }
@@ -42,11 +43,14 @@ test "only an admin can tell what someone's email address is" with scenarios {
     // The binder names a department's editors, which is the likeliest place for an address to show.
     ann = admin.send(Server.people.list()).first_where(it => it.name == "Ann") else never
     write_tasks(eve, add_department("Wards", [ann.id, eve_id]), record_systems(bo, "bo"), "eve")
+    removing = Server.example.remove(Removal { task_ids: [], system_ids: [] })
     for outsider in [bo, eve] {
       expect outsider.send(Server.example.load()) fails e and e.kind is :forbidden
+      expect outsider.send(removing) fails e and e.kind is :forbidden
     }
 
     expect anonymous().send(Server.example.load()) fails e and e.kind is :signed_out
+    expect anonymous().send(removing) fails e and e.kind is :signed_out
   })
 }
 

@@ -14,6 +14,10 @@ export query contents(_user: User, db: State) -> Binder {
   // The screens list tasks under their departments, so a missing one would hide its tasks.
   claim succeeds and are_the_saved_departments(db, result.departments)
 
+  saved_in(db)
+}
+
+pub fn saved_in(db: State) -> Binder {
   // A proof knows that `to_list` has every row of an index, but not that a walk's `map` does.
   systems = db.systems.all_by(it => it.name).to_list()
   departments = db.departments.all_by(it => it.name).to_list()

@@ -1,7 +1,10 @@
-// Fills an empty binder with the made-up hospital.
+// Fills an empty binder with the made-up hospital, and takes it out again.
 import calls
 import server/backend { Staff, Tx }
+import ../share/example_removal { Removal, has_example }
 import ../share/patient_details { is_fit_to_save }
+import ./access
+import ./binder
 import ./example_hospital
 import ./state { DepartmentDetails, SavedDepartment, SavedSystem, SavedTask, State }
 import ./systems
@@ -36,4 +39,26 @@ export mutation load(_admin: Staff, edit db: State, edit tx: Tx) {
 
 fn check_wording(is_fit: Bool) {
   if not is_fit { panic("the example looks as if it names a patient") }
+}
+
+// `asked` is what the admin's question counted. Less may go, if some of it has become ours or is
+// needed since, but never more. This returns what went.
+export mutation remove(_admin: Staff, edit db: State, edit tx: Tx, asked: Removal) -> Removal {
+  run in background
+
+  contents = binder.saved_in(db)
+  if not has_example(contents) {
+    fail calls.invalid("Nothing is labeled Example, so nothing was removed.")
+  }
+
+  removal = Removal(contents, access.edited_by(db, tx.user_id))
+  if not removal.is_within(asked) {
+    fail calls.invalid(
+      "More would go now than you were asked about, so nothing was removed. Press Remove the example again."
+    )
+  }
+
+  for id in removal.task_ids { db.tasks.remove(id) }
+  for id in removal.system_ids { db.systems.remove(id) }
+  removal
 }
