@@ -66,7 +66,7 @@
 - A change of role is refused if another admin has changed that role since it was shown.
 - Disabling someone, or withdrawing their invitation, takes them off every department. A disabled person can't be made an editor.
 - The example only loads into a binder that has no systems and no departments. It makes that admin an editor of its departments, and each of its tasks is labeled Example until an editor saves or confirms it.
-- While any task or system is labeled Example, Departments offers admins Remove the example, which needs the server. It first asks, giving how many tasks and systems will go, and then says how many went. Departments and their editors stay. If nothing is labeled by then, it says so and changes nothing.
+- While any task or system is labeled Example, Departments offers admins Remove the example, which needs the server. It first asks, giving how many tasks and systems will go, and then says how many went. Departments and their editors stay. If nothing is labeled by then, it says so and changes nothing, or the question closes once the screen has heard.
 - That removes all that's labeled, except the tasks of departments that the admin doesn't edit, and the systems that anything which stays still needs, however indirectly. The screen and the question say what stays, and why.
 - If less can go than when the question was asked, the rest still goes. If anything would go that the question didn't count, as when the example has been loaded again, nothing does, and the admin is told to press again.
 - Each system that the example loads is labeled Example in the list, on the map, on its own screen, and wherever it's picked or ticked. The label goes when technical staff or an admin save that system, even unchanged, and at no other time. It changes no answer, and a system that an earlier release loaded has none.

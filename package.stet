@@ -20,7 +20,7 @@ limits site
   only site/src/ticks may use storage.slot
   // stored_page only looks in the service worker's cache, but the browser has one port for all of that.
   only site/src/offline_copy, site/src/stored_page may use Storage.set_file
-  only site/src/account_screen, site/src/departments_screen, site/src/people_screen, site/src/reset_screens, site/src/sign_in, site/src/system_dialogs, site/src/system_screen, site/src/task_buttons, site/src/task_form_screens, site/src/welcome may use Server.mutations
+  only site/src/account_screen, site/src/departments_screen, site/src/example_card, site/src/people_screen, site/src/reset_screens, site/src/sign_in, site/src/system_dialogs, site/src/system_screen, site/src/task_buttons, site/src/task_form_screens, site/src/welcome may use Server.mutations
 
 ui site/
 shared share/  // Both the server and the page may import these files, so anyone can read them.

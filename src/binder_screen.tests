@@ -27,6 +27,7 @@ test "an admin loads the example from the empty binder, and a reader isn't offer
     tab = signed_in("admin").open_tab("/")
     tab.click("Load the example")
     expect tab.has_text(css("dialog"), "made up, and so are its systems and the links between them")
+    expect tab.has_text(css("dialog"), "press Remove the example, under Departments")
     tab.click("Load it")
     expect counts(tab) == ["10", "0", "0"] and tab.count(css(".badge", text: "Example")) == 10
   })

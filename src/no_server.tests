@@ -99,6 +99,7 @@ table Save          | address: Str {
   add_department    | "/departments"
   edit_department   | "/departments"
   remove_department | "/departments"
+  remove_example    | "/departments"
   invite            | "/people"
   set_role          | "/people"
   disable           | "/people"
@@ -135,6 +136,7 @@ fn try_to(tab: BrowserTab, save: Save) {
       fill_in(tab, ["Name"], "Save")
     }
     :remove_department => click_each(tab, ["Remove Wards", "Remove department"])
+    :remove_example => click_each(tab, ["Remove the example", "Remove it"])
     :invite => {
       tab.click("Invite someone")
       fill_in(tab, ["Their name", "Their email"], "Invite")

@@ -8,6 +8,7 @@ import widgets/dialog
 import ../../src/departments { DepartmentDetails, ManagedDepartment }
 import ../../src/people { Person }
 import ./admin_lists { AdminLists }
+import ./example_card { ExampleCard }
 import ./layout { Field, NeedsServer, Shell }
 import ./pickers { Picker }
 import ./source
@@ -43,6 +44,7 @@ view DepartmentsPage(everyone: List<Person>, all: List<ManagedDepartment>) {
         />
       }
     </ul>
+    <ExampleCard contents={@contents} edits={source.me.edits}/>
     if @is_adding {
       <NewDepartmentDialog everyone={everyone} on.close={@is_adding = false}/>
     }

@@ -56,7 +56,7 @@ view Stage(is_done: Bool, title: Str, detail: Str) {
 }
 
 fn load_example() {
-  detail = "Its tasks are made up, and so are its systems and the links between them. Everyone will see them, labeled as examples, until they're changed or removed one by one. You'll be an editor of each department."
+  detail = "Its tasks are made up, and so are its systems and the links between them. Everyone will see them, labeled as examples, until they're changed or removed. You'll be an editor of each department. When you've finished with it, press Remove the example, under Departments."
   if await dialog.confirm("Load the example?", detail, accept: "Load it") {
     await Server.example.load()
   }
