@@ -19,11 +19,24 @@ pub fn Removal.new(contents: Binder, edits: [Text]) -> Removal {
 
 // A system that stays keeps those that it relies on, so each round follows one more link.
 fn unneeded_examples(systems: [System], tasks: [Task]) -> List<Text> {
+  claim every id: Text {
+    result.has(id)
+      == (is_unused_example(systems, tasks, id) and not is_relied_on(systems, result, id))
+  }
+
   var going = systems
     .filter(system => system.is_example and not tasks.any(it => needs(it, system.id)))
     .map(system => system.id)
 
   loop {
+    invariant every id: Text {
+      if going.has(id) {
+        is_unused_example(systems, tasks, id)
+      } else {
+        not is_unused_example(systems, tasks, id) or is_relied_on(systems, going, id)
+      }
+    }
+
     staying = systems.filter(system => not going.has(system.id))
     free = going.filter(id => not staying.any(it => it.details.relies_on.has(id)))
     if free.size == going.size { return going }
@@ -37,4 +50,17 @@ fn needs(task: Task, system_id: Str) -> Bool {
 
 pub fn Removal.is_within(self, other: Removal) -> Bool {
   @task_ids.all(id => other.task_ids.has(id)) and @system_ids.all(id => other.system_ids.has(id))
+}
+
+// ## For the proof
+
+spec fn is_unused_example(systems: [System], tasks: [Task], id: Text) -> Bool {
+  (any system in systems { system.id == id and system.is_example })
+    and every task in tasks { not needs(task, id) }
+}
+
+spec fn is_relied_on(systems: [System], going: [Text], id: Text) -> Bool {
+  any system in systems {
+    not going.has(system.id) and system.details.relies_on.has(id)
+  }
 }

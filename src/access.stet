@@ -27,6 +27,8 @@ pub fn department(db: State, id: Str) -> SavedDepartment {
 
 // The ids of the departments whose tasks this user may change.
 pub fn edited_by(db: State, user_id: Str) -> List<Text> {
+  claim every id: Text { result.has(id) == db.is_editor(user_id, id) }
+
   db.departments.all().keys().filter(id => db.is_editor(user_id, id))
 }
 

@@ -18,6 +18,9 @@ export query contents(_user: User, db: State) -> Binder {
 }
 
 pub fn saved_in(db: State) -> Binder {
+  claim are_the_saved_systems(db, result.systems) and are_the_saved_tasks(db, result.tasks)
+  claim are_the_saved_departments(db, result.departments)
+
   // A proof knows that `to_list` has every row of an index, but not that a walk's `map` does.
   systems = db.systems.all_by(it => it.name).to_list()
   departments = db.departments.all_by(it => it.name).to_list()

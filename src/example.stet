@@ -46,12 +46,61 @@ fn check_wording(is_fit: Bool) {
 export mutation remove(_admin: Staff, edit db: State, edit tx: Tx, asked: Removal) -> Removal {
   run in background
 
-  contents = binder.saved_in(db)
-  if not has_example(contents) {
+  // Nothing of ours is removed or altered, whatever the caller names.
+  claim identical(db.departments, old db.departments)
+  claim every id: Text {
+    (old db.tasks).row(id) is not some(was) or was.checked is none or db.tasks.row(id) == was
+  }
+
+  claim every id: Text {
+    (old db.systems).row(id) is not some(was) or was.is_example or db.systems.row(id) == was
+  }
+
+  // The answer lists just what went, which was all in the question. The rest is as it was.
+  claim if succeeds {
+    every id: Text {
+      if result.task_ids.has(id) {
+        asked.task_ids.has(id) and (old db.tasks).row(id) is not none and db.tasks.row(id) is none
+      } else {
+        db.tasks.row(id) == (old db.tasks).row(id)
+      }
+    }
+  }
+
+  claim if succeeds {
+    every id: Text {
+      if result.system_ids.has(id) {
+        asked.system_ids.has(id)
+          and (old db.systems).row(id) is not none
+          and db.systems.row(id) is none
+      } else {
+        db.systems.row(id) == (old db.systems).row(id)
+      }
+    }
+  }
+
+  // Whatever is still labeled afterwards is kept by one of the rules in state.stet.
+  claim if succeeds {
+    every id: Text {
+      if db.tasks.row(id) is some(task) and task.checked is none {
+        not db.is_editor(tx.user_id, task.department_id)
+      }
+    }
+  }
+
+  claim if succeeds {
+    every id: Text {
+      if db.systems.row(id)?.is_example == true {
+        db.task_needing(id) is not none or db.system_relying_on(id) is not none
+      }
+    }
+  }
+
+  if not has_example(binder.saved_in(db)) {
     fail calls.invalid("Nothing is labeled Example, so nothing was removed.")
   }
 
-  removal = Removal(contents, access.edited_by(db, tx.user_id))
+  removal = removal_by(db, tx.user_id)
   if not removal.is_within(asked) {
     fail calls.invalid(
       "More would go now than you were asked about, so nothing was removed. Press Remove the example again."
@@ -61,4 +110,33 @@ export mutation remove(_admin: Staff, edit db: State, edit tx: Tx, asked: Remova
   for id in removal.task_ids { db.tasks.remove(id) }
   for id in removal.system_ids { db.systems.remove(id) }
   removal
+}
+
+fn removal_by(db: State, user_id: Str) -> Removal {
+  claim every id: Text {
+    result.task_ids.has(id)
+      == (db.tasks.row(id) is some(task)
+        and task.checked is none
+        and db.is_editor(user_id, task.department_id))
+  }
+
+  claim every id: Text {
+    result.system_ids.has(id)
+      == (db.systems.row(id)?.is_example == true and not is_needed_after(db, result, id))
+  }
+
+  Removal(binder.saved_in(db), access.edited_by(db, user_id))
+}
+
+spec fn is_needed_after(db: State, removal: Removal, system_id: Text) -> Bool {
+  (any id: Text {
+    not removal.task_ids.has(id)
+      and db.tasks.row(id) is some(task)
+      and any it in task.details.workarounds { it.needs.has(system_id) }
+  })
+    or any id: Text {
+      not removal.system_ids.has(id)
+        and db.systems.row(id) is some(system)
+        and system.details.relies_on.has(system_id)
+    }
 }

@@ -24,8 +24,7 @@ pub view ExampleCard(contents: Binder, edits: [Text]) {
 }
 
 fn ask_and_remove(asked: Removal, exceptions: [Text]) {
-  going: Text =
-    "{counted(asked)} will go. The departments, their editors and whatever isn't labeled Example will stay."
+  going: Text = "{counted(asked)} will go. The departments, their editors and whatever isn't labeled Example will stay."
   if await dialog.confirm(
     "Remove the example?",
     ([going] + exceptions).join(" "),
