@@ -8,6 +8,7 @@ import time
 import urllib.request
 
 SYSTEMS, DEPARTMENTS, TASKS = 200, 30, 600
+EXAMPLE_DEPARTMENTS = 5
 ADMIN = {"email": "admin@example.com", "password": "a-long-password"}
 URL = os.environ["URL"]
 
@@ -90,11 +91,21 @@ def fill():
     call("routine_tasks/update", id=id, change={"was": written, "now": written})
 
 
+def remove_example():
+    """Names everything in the binder, of which only the example may go."""
+    contents = call("binder/contents")
+    asked = {f"{part}_ids": [it["id"] for it in contents[f"{part}s"]] for part in ("task", "system")}
+    removed = call("example/remove", asked=asked)
+    assert [len(removed["task_ids"]), len(removed["system_ids"])] == [10, 20], removed
+
+
 if __name__ == "__main__":
     with running_server():
+        call("example/load")
         fill()
+        remove_example()
         before = call("binder/contents")
     with running_server():
         assert call("binder/contents") == before, "the binder changed in the restart"
     sizes = [len(before[part]) for part in ("systems", "departments", "tasks")]
-    assert sizes == [SYSTEMS, DEPARTMENTS, TASKS], sizes
+    assert sizes == [SYSTEMS, DEPARTMENTS + EXAMPLE_DEPARTMENTS, TASKS], sizes
