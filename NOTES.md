@@ -43,6 +43,7 @@
 
 ## Other rules that a user would notice
 - Ticks belong to one account in one browser. Its tabs share them, and they last until they're cleared, that person signs out, or someone else signs in there. If a session ends in any other way, even by a password reset, they're hidden until that account signs in there again. People who share an account and a browser share their ticks.
+- A tick on a system that has been removed doesn't count. One on an example system counts again if the example is loaded again, unless the ticks were cleared meanwhile.
 - The age that's shown beside the ticks is that of the oldest one that still counts, and is "just now" for its first minute.
 - While the server can't be reached, an open binder says that it's out of date, and goes on using what it last had. A save that's waiting doesn't stop its links from working, though a dialog can't be closed in the first 30 seconds of its save.
 - While someone is signed in and connected, on any screen, their browser keeps a copy of the whole binder, unasked. It follows a change within ten seconds, and a tab that has fallen behind never puts back an older one. A failed update leaves the last whole copy with its own time, and a copy never crowds out the ticks.
