@@ -2,14 +2,15 @@
 import calls { Edit }
 import test_tabs { BrowserTab, css }
 import server/scenarios { TestClient, wait }
-import ../share/model { SystemDetails }
-import ../share/written_task { WrittenTask }
+import ../share/model { SystemDetails, Task }
+import ../share/wording { Name, Note, Steps, Title }
+import ../share/written_task { WrittenTask, WrittenWorkaround }
 import ./binder_screen { offered }
 import ./departments { department_named, set_editors }
 import ./example { with_example }
 import ./main { play }
 import ./people { invited }
-import ./routine_tasks { task_named }
+import ./routine_tasks { all_tasks }
 import ./systems { system_named }
 import ./task_forms { pick }
 
@@ -23,18 +24,24 @@ pub fn two_editors() -> (TestClient, TestClient) {
   (ada, bo)
 }
 
+// This finds "Reach a porter" even if it has been renamed.
+fn saved_porter_task(someone: TestClient) -> Task {
+  all_tasks(someone).first_where(it => it.details.workarounds.any(way => way.id.contains("lodge")))
+    else panic("no such task")
+}
+
 pub fn porter_task(someone: TestClient) -> WrittenTask {
-  WrittenTask(task_named(someone, "Reach a porter").details)
+  WrittenTask(saved_porter_task(someone).details)
 }
 
 pub fn edit_porter_task(editor: TestClient) -> BrowserTab {
-  editor.open_tab("/tasks/{task_named(editor, "Reach a porter").id}/edit")
+  editor.open_tab("/tasks/{saved_porter_task(editor).id}/edit")
 }
 
 pub fn save_porter_task(editor: TestClient, change: fn(edit WrittenTask)) {
   var now = porter_task(editor)
   change(edit now)
-  id = task_named(editor, "Reach a porter").id
+  id = saved_porter_task(editor).id
   _ = editor.send(Server.routine_tasks.update(id, Edit.of(porter_task(editor), now)))
   wait(2s)
 }
@@ -136,5 +143,153 @@ test "Edit a department names the editor whom someone else added, or took off" {
     expect questions(tab).contains("would add Admin (admin@example.com) and ada (ada@example.com).")
     for button in ["Keep mine", "Save"] { press(tab, button) }
     expect department_named("Imaging").details.editors == [admin_id, ada_id]
+  })
+}
+
+// Each kind of change that can be made to a task. Those to a choice are made to the first.
+pub type Change =
+  | rename
+  | retitle
+  | reword
+  | clear_steps
+  | pick
+  | take_off
+  | need_nothing
+  | remove
+  | move_down
+  | add
+
+pub fn make(tab: BrowserTab, change: Change) {
+  match change {
+    :rename => tab.type("Task", "Find a porter")
+    :retitle => tab.type("What to do for choice 1", "Book at once")
+    :reword => tab.type("Steps for choice 1", "Ask Ada.")
+    :clear_steps => tab.type("Steps for choice 1", "")
+    :pick => pick_for(tab, 1, "Elevators")
+    :take_off => tab.click("Remove: Porter dispatch")
+    :need_nothing => for button in [
+      "Remove: Porter dispatch",
+      "Remove: Ward smartphones",
+      "Needs no system for choice 1",
+    ] {
+      press(tab, button)
+    }
+    :remove => tab.click("Remove choice 1")
+    :move_down => {
+      tab.press_in(css("li:nth-child(1) .sortable-handle"), "space")
+      for key in ["down", "space"] { tab.press(key) }
+    }
+    :add => {
+      tab.click("Add a workaround")
+      tab.type("What to do for choice 5", "Wave from the door")
+      pick_for(tab, 5, "Printers")
+    }
+  }
+
+  wait(1s)
+}
+
+// These are as long as their fields allow, in case only their beginnings are quoted.
+fn padded(size: Size) -> Text { "{"é".repeat(size - 4)} end" }
+
+// Bo's changes are of the same kinds as Ada's, but not the same.
+pub fn make_as_bo(edit task: WrittenTask, change: Change) {
+  first = copy task.workarounds[0]
+  match change {
+    :rename => task.title = Title(padded(120))
+    :retitle => task.workarounds[0].title = Title(padded(120))
+    :reword => task.workarounds[0].steps = Steps(padded(2_000))
+    :clear_steps => task.workarounds[0].steps = ""
+    :pick => task.workarounds[0].needs = first.needs + ["wifi"]
+    :take_off => task.workarounds[0].needs = ["dispatch"]
+    :need_nothing => task.workarounds[0] = WrittenWorkaround {
+      ..first,
+      needs: [],
+      needs_no_system: true,
+    }
+    :remove => _ = task.workarounds.remove(0)
+    :move_down => task.workarounds = task.workarounds[1..] + [first]
+    :add => task.workarounds.push(WrittenWorkaround { id: "bo", title: "Fax", needs: ["email"] })
+  }
+}
+
+// What someone would have to read, to know of Bo's change.
+fn words_for(change: Change) -> Text {
+  match change {
+    :rename | :retitle => padded(120)
+    :reword => padded(2_000)
+    :clear_steps => "no steps"
+    :pick => "Wi-Fi"
+    :take_off => "Ward smartphones"
+    :need_nothing => "no system"
+    :remove => "was removed"
+    :move_down => "Send a runner to the lodge Book on a ward smartphone"
+    :add => "Fax"
+  }
+}
+
+fn has_change(task: WrittenTask, change: Change) -> Bool {
+  first = task.workarounds.first_where(it => it.id == "Book on a ward smartphone")
+  match change {
+    :rename => task.title == padded(120)
+    :retitle => first?.title == padded(120)
+    :reword => first?.steps == padded(2_000)
+    :clear_steps => first?.steps == ""
+    :pick => first?.needs.has("wifi") == true
+    :take_off => first?.needs.has("smartphones") == false
+    :need_nothing => first?.needs_no_system == true
+    :remove => first is none
+    :move_down => first is none or task.workarounds[3].id == first?.id
+    :add => task.workarounds.any(it => it.id == "bo")
+  }
+}
+
+// Returns all that was asked on the way.
+fn save_keeping_mine(tab: BrowserTab) -> Text {
+  press(tab, "Save")
+  asked = questions(tab)
+  if tab.is_visible("Keep mine") { press(tab, "Keep mine") }
+  if tab.is_visible("Save") { press(tab, "Save") }
+  asked
+}
+
+test "whatever two editors change, one only undoes the other's change after being shown it" {
+  set_time_limit(3m)
+  (hers, his) = (each(Change.all), each(Change.all))
+  play(() => {
+    admin = with_example()
+    tab = edit_porter_task(admin)
+    make(tab, hers)
+    save_porter_task(admin, (edit task) => make_as_bo(edit task, his))
+    asked = save_keeping_mine(tab)
+    expect not tab.address().ends_with("/edit")
+    expect has_change(porter_task(admin), his) or asked.contains(words_for(his))
+  })
+}
+
+test "Keep mine shows each field of a system whole" {
+  field = each("Name", "Group", "Note", "Cleared note")
+  play(() => {
+    admin = with_example()
+    tab = admin.open_tab("/systems/radios")
+    tab.click("Edit")
+    tab.type("Name", "Radios")
+    tab.type(css("dialog select"), "operations")
+    tab.type("Note", "Mine")
+    save_system(admin, "Two-way radios", (edit system) => match field {
+      "Name" => system.name = Name(padded(60))
+      "Group" => system.kind = :clinical
+      "Note" => system.note = Note(padded(300))
+      else => system.note = ""
+    })
+
+    words: Text = match field {
+      "Name" => padded(60)
+      "Group" => "Clinical"
+      "Note" => padded(300)
+      else => "no note"
+    }
+
+    expect save_keeping_mine(tab).contains(words) and system_named(admin, "Radios").id == "radios"
   })
 }
