@@ -1,8 +1,7 @@
 # Notes
 
 ## Open questions
-- **What should Remove the example do with an example system that something of ours needs?** Say that a task was marked Still correct, and needs Pagers. Removing Pagers would break rule 8, and taking it off the task would alter what's ours. So it stays, still labeled, with all that it relies on, and the rest goes. The alternative is to remove nothing until it's free.
-- **May an admin remove the example's tasks from a department that they don't edit?** Rule 5 says no, so those tasks stay, with the systems that they need, and the rest goes. Whoever loaded the example edits all five departments, and another admin can make themselves an editor on the same screen. The alternative is an exception to rule 5 for tasks that are labeled Example.
+None.
 
 ## Rules that must always hold
 1. A workaround is never offered if it needs a system that is down, directly or through any number of other systems.
@@ -39,6 +38,7 @@
 - Nobody may sign up, so an admin invites each person. The binder's size therefore needs no limit.
 - A system fails if any one that it relies on fails. To record a pair that back each other up, such as mains power and a generator, list them as one system.
 - Inviting someone again before they've accepted sends a new link. It's refused unless the name and role are the ones that they have.
+- Remove the example leaves a system that something of ours needs, with all that it relies on, and the tasks of a department that the admin doesn't edit.
 - Enabling someone doesn't check what the admin saw, in spite of rule 11, and doesn't put them back on their departments.
 
 ## Other rules that a user would notice
