@@ -14,7 +14,7 @@ None.
 8. A system can't be removed while a workaround needs it or another system relies on it, so nothing is made to look safer than it is.
 9. The binder holds no patient information, as far as its screen and its warning can see to that. README.md has their limits.
 10. Nobody reads the binder without having signed in, and only admins see email addresses. A copy holds no account's address.
-11. Nobody overwrites, removes or vouches for a change that they haven't seen.
+11. Nobody overwrites, removes or vouches for a change that they haven't been shown.
 12. The form never saves a workaround as needing no system unless its editor says so, or it was already saved that way.
 13. A session's ending never by itself loses a reader's ticks, and nobody else sees them.
 14. A copy is always one whole binder, as the server once had it, and is never shown without its time. Rules 1 to 3 hold for it too.
@@ -59,6 +59,7 @@ None.
 - When no workaround is left, the reader is told to go to the person in charge of their area. An editor can't word that, since it might then need a system that nobody has recorded.
 - A task has from 1 to 20 workarounds, and stays in the department that it was added to.
 - A task is only saved if each workaround has either some systems or a tick in Needs no system, and never both. Neither changes the other, and until a choice has one, the form's Weak points names that choice. A workaround that's saved with no systems counts as ticked.
+- Above each Keep mine, the form shows what the other person saved there: the whole text, or the systems or editors by name, with those that Keep mine would take off or add. If one of them removed a choice that the other changed, or both moved some, it lists the saved choices in order, with the steps and systems of any that the form lacks.
 - Systems may rely on each other in a circle, and then they fail together. None may rely on itself.
 - No two systems, no two departments and no two tasks of one department have the same name, ignoring case.
 - Saving a task, or pressing Still correct, marks it as checked by that editor. After 365 days its own screen and the list of tasks label it as due for a check, and it's still offered. Still correct is disabled while the editor's ticks hide any of its steps.

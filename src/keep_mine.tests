@@ -94,6 +94,66 @@ test "before keeping her removal of a choice, an editor is shown what someone el
   })
 }
 
+test "the question names the latest systems of its own choice, however it came to be asked" {
+  way = each("overtaken", "left and came back", "choice moved", "changed again")
+  play(() => {
+    admin = with_example()
+    tab = edit_porter_task(admin)
+    pick_for(tab, 3, "Elevators")
+    if way == "overtaken" {
+      tab.set_network(:late_request(1s))
+      tab.click("Save")
+    }
+
+    if way == "left and came back" { press(tab, "Binder") }
+    save_porter_task(admin, (edit task) => task.workarounds[2].needs.push("wifi"))
+    if way == "left and came back" {
+      for link in ["Reach a porter", "Edit"] { press(tab, link) }
+    }
+
+    if way != "overtaken" { press(tab, "Save") }
+    if way == "choice moved" { press(tab, "Remove choice 1") }
+    if way == "changed again" {
+      press(tab, "Keep mine")
+      save_porter_task(admin, (edit task) => task.workarounds[2].needs = ["wifi", "email"])
+      press(tab, "Save")
+    }
+
+    theirs: Text = if way == "changed again" {
+      "Wi-Fi and Email"
+    } else {
+      "Two-way radios and Wi-Fi"
+    }
+
+    expect questions(tab).contains("Their version needs {theirs}.") and tab.count("Keep mine") == 1
+  })
+}
+
+test "two questions stay with their own choices when those change places" {
+  play(() => {
+    admin = with_example()
+    tab = edit_porter_task(admin)
+    for choice in [1, 2] { pick_for(tab, choice, "Elevators") }
+    save_porter_task(admin, (edit task) => {
+      task.workarounds[0].needs = ["wifi"]
+      task.workarounds[1].needs = ["email"]
+    })
+
+    press(tab, "Save")
+    make(tab, :move_down)
+    for _ in 0..2 {
+      expect tab.has_text(css(".workaround-cards > li:nth-child(1)"), "Their version needs Email.")
+      expect tab.has_text(css(".workaround-cards > li:nth-child(2)"), "Their version needs Wi-Fi.")
+      press(tab, "Save")
+    }
+
+    press(tab, css(".workaround-cards > li:nth-child(1) button", text: "Use theirs"))
+    for button in ["Keep mine", "Save"] { press(tab, button) }
+    expect porter_task(admin).workarounds[..2].map(it => it.needs.join(" "))
+      == ["email", "dispatch smartphones elevators"]
+  })
+}
+
 fn save_system(technician: TestClient, name: Str, change: fn(edit SystemDetails)) {
   seen = system_named(technician, name)
   var now = copy seen.details
@@ -214,13 +274,13 @@ pub fn make_as_bo(edit task: WrittenTask, change: Change) {
 }
 
 // What someone would have to read, to know of Bo's change.
-fn words_for(change: Change) -> Text {
+fn words_for(change: Change, hers: Change) -> Text {
   match change {
     :rename | :retitle => padded(120)
     :reword => padded(2_000)
     :clear_steps => "no steps"
     :pick => "Wi-Fi"
-    :take_off => "Ward smartphones"
+    :take_off => if hers is :remove { "Needs Porter dispatch" } else { "Ward smartphones" }
     :need_nothing => "no system"
     :remove => "was removed"
     :move_down => "Send a runner to the lodge Book on a ward smartphone"
@@ -239,7 +299,7 @@ fn has_change(task: WrittenTask, change: Change) -> Bool {
     :take_off => first?.needs.has("smartphones") == false
     :need_nothing => first?.needs_no_system == true
     :remove => first is none
-    :move_down => first is none or task.workarounds[3].id == first?.id
+    :move_down => first is none or task.workarounds.last()?.id == first?.id
     :add => task.workarounds.any(it => it.id == "bo")
   }
 }
@@ -247,7 +307,18 @@ fn has_change(task: WrittenTask, change: Change) -> Bool {
 // Returns all that was asked on the way.
 fn save_keeping_mine(tab: BrowserTab) -> Text {
   press(tab, "Save")
+
+  // His tick comes in beside her systems, and she has to take one of them away first.
+  if questions(tab).contains("untick") {
+    for button in ["Needs no system for choice 1", "Save"] { press(tab, button) }
+  }
+
   asked = questions(tab)
+  if tab.count("Keep mine") == 2 {
+    expect asked.contains("Their version has Needs no system ticked.")
+    press(tab, css(".workaround-fields > :last-child button", text: "Keep mine"))
+  }
+
   if tab.is_visible("Keep mine") { press(tab, "Keep mine") }
   if tab.is_visible("Save") { press(tab, "Save") }
   asked
@@ -263,7 +334,7 @@ test "whatever two editors change, one only undoes the other's change after bein
     save_porter_task(admin, (edit task) => make_as_bo(edit task, his))
     asked = save_keeping_mine(tab)
     expect not tab.address().ends_with("/edit")
-    expect has_change(porter_task(admin), his) or asked.contains(words_for(his))
+    expect has_change(porter_task(admin), his) or asked.contains(words_for(his, hers))
   })
 }
 

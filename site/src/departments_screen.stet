@@ -8,6 +8,7 @@ import widgets/dialog
 import ../../src/departments { DepartmentDetails, ManagedDepartment }
 import ../../src/people { Person }
 import ./admin_lists { AdminLists }
+import ./clashes { PicksClash }
 import ./example_card { ExampleCard }
 import ./layout { Field, NeedsServer, Shell }
 import ./pickers { Picker }
@@ -131,6 +132,13 @@ view EditDepartmentDialog(department: ManagedDepartment, everyone: [Person], on.
     >
       <h2>"Edit a department"</h2>
       <DepartmentFields everyone={everyone} draft={edit @draft}/>
+      <PicksClash
+        field="editors"
+        verb="is edited by"
+        nothing="nobody"
+        theirs={labels_of(everyone, department.details.editors)}
+        mine={labels_of(everyone, @draft.editors.value() else [])}
+      />
       <footer>
         <button type="button" on.click={on.close()}>"Cancel"</button>
         <button class="primary">"Save"</button>
@@ -139,11 +147,17 @@ view EditDepartmentDialog(department: ManagedDepartment, everyone: [Person], on.
   </dialog.AlertDialog>
 }
 
+// Two people may share a name, so each comes with their address.
+fn label_of(person: Person) -> Text { "{person.name} ({person.email})" }
+
+fn labels_of(everyone: [Person], ids: [Text]) -> List<Text> {
+  ids.map(id => everyone.first_where(it => it.id == id).map(label_of) else "A removed person")
+}
+
 view DepartmentFields(everyone: [Person], edit draft: Draft<DepartmentDetails>) {
-  // Two people may share a name, so each comes with their address.
   live options = everyone
     .filter(it => not it.is_disabled)
-    .map(person => Option { value: person.id, label: "{person.name} ({person.email})" })
+    .map(person => Option { value: person.id, label: label_of(person) })
 
   <Field label="Name" value={edit @draft.name} required autofocus/>
   <Picker

@@ -4,6 +4,7 @@ import widgets/dialog
 import widgets/toasts
 import ../../share/model { Kind, System, SystemDetails }
 import ../../src/systems
+import ./clashes { SystemsClash, TextClash }
 import ./layout { Field }
 import ./pickers { SystemPicker }
 
@@ -21,7 +22,7 @@ pub view NewSystemDialog(others: [System], on.close) {
       }
     >
       <h2>"New system"</h2>
-      <SystemFields others={others} draft={edit @draft}/>
+      <SystemFields others={others} saved={none} draft={edit @draft}/>
       <footer>
         <button type="button" on.click={on.close()}>"Cancel"</button>
         <button class="primary">"Add system"</button>
@@ -43,7 +44,7 @@ pub view EditSystemDialog(system: System, others: [System], on.close) {
       }
     >
       <h2>"Edit a system"</h2>
-      <SystemFields others={others} draft={edit @draft}/>
+      <SystemFields others={others} saved={system.details} draft={edit @draft}/>
       <footer>
         <button type="button" on.click={on.close()}>"Cancel"</button>
         <button class="primary">"Save"</button>
@@ -52,7 +53,7 @@ pub view EditSystemDialog(system: System, others: [System], on.close) {
   </dialog.AlertDialog>
 }
 
-view SystemFields(others: [System], edit draft: Draft<SystemDetails>) {
+view SystemFields(others: [System], saved: read SystemDetails?, edit draft: Draft<SystemDetails>) {
   <Field
     label="Name"
     placeholder="What people on the wards call it"
@@ -76,5 +77,17 @@ view SystemFields(others: [System], edit draft: Draft<SystemDetails>) {
     systems={others}
     chosen={edit @draft.relies_on}
   />
-  <div><label>"Note" <textarea value={edit @draft.note}></textarea></label></div>
+  if saved is some(it) {
+    <SystemsClash
+      field="relies_on"
+      verb="relies on"
+      systems={others}
+      theirs={it.relies_on}
+      mine={@draft.relies_on.value() else []}
+    />
+  }
+  <div>
+    <label>"Note" <textarea value={edit @draft.note}></textarea></label>
+    if saved is some(it) { <TextClash field="note" noun="note" theirs={it.note}/> }
+  </div>
 }

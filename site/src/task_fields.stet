@@ -7,6 +7,7 @@ import extra/sortable { Sortable }
 import ../../share/model { System, Workaround, WorkaroundId, max_workarounds }
 import ../../share/review
 import ../../share/written_task { WrittenTask, WrittenWorkaround }
+import ./clashes { ChoicesClash, SystemsClash, TextClash, TickClash }
 import ./layout { Field }
 import ./pickers { SystemPicker }
 import ./weak_points { WeakPoints }
@@ -38,7 +39,8 @@ fn undecided_choices(draft: Draft<WrittenTask>) -> List<Text> {
   names
 }
 
-pub view TaskFields(systems: [System], edit draft: Draft<WrittenTask>) {
+// `saved` has the workarounds that the binder has for this task now.
+pub view TaskFields(systems: [System], saved: [Workaround], edit draft: Draft<WrittenTask>) {
   live workarounds = written_so_far(@draft)
 
   fn move(from: Size, to: Size) {
@@ -64,6 +66,7 @@ pub view TaskFields(systems: [System], edit draft: Draft<WrittenTask>) {
       if @workarounds.find_where(it => it.id == workaround.id) is some(at) {
         <WorkaroundFields
           systems={systems}
+          saved={saved.first_where(it => it.id == workaround.id)}
           number={at + 1}
           may_remove={@workarounds.size > 1}
           draft={edit @draft.workarounds[at]}
@@ -72,6 +75,7 @@ pub view TaskFields(systems: [System], edit draft: Draft<WrittenTask>) {
       }
     }
   </Sortable>
+  <ChoicesClash systems={systems} theirs={saved} mine={@workarounds}/>
   <div>
     <button
       type="button"
@@ -86,11 +90,14 @@ pub view TaskFields(systems: [System], edit draft: Draft<WrittenTask>) {
 
 view WorkaroundFields(
   systems: [System],
+  saved: read Workaround?,
   number: Int,
   may_remove: Bool,
   edit draft: Draft<WrittenWorkaround>,
   on.remove,
 ) {
+  live path = "workarounds.{number - 1}"
+
   <div class="workaround-fields">
     <div class="row">
       <h3>"Choice {number}"</h3>
@@ -117,6 +124,9 @@ view WorkaroundFields(
         <textarea aria-label="Steps for choice {number}" value={edit @draft.steps}></textarea>
         <small>"Write one on each line, and they're numbered for you."</small>
       </label>
+      if saved is some(it) {
+        <TextClash field="{@path}.steps" noun="steps" theirs={it.steps}/>
+      }
     </div>
     <SystemPicker
       label="Systems it needs"
@@ -125,6 +135,15 @@ view WorkaroundFields(
       systems={systems}
       chosen={edit @draft.needs}
     />
+    if saved is some(it) {
+      <SystemsClash
+        field="{@path}.needs"
+        verb="needs"
+        systems={systems}
+        theirs={it.needs}
+        mine={@draft.needs.value() else []}
+      />
+    }
     // A refusal is shown at the box. The key takes that away if it's the systems that are put
     // right.
     <div key={has_systems(@draft)}>
@@ -136,6 +155,9 @@ view WorkaroundFields(
         />
         "Needs no system"
       </label>
+      if saved is some(it) {
+        <TickClash field="{@path}.needs_no_system" is_ticked={it.needs.is_empty()}/>
+      }
     </div>
   </div>
 }

@@ -54,7 +54,7 @@ view NewTaskForm(systems: [System], departments: [Department]) {
             }
           </select>
         </label>
-        <TaskFields systems={systems} draft={edit @draft}/>
+        <TaskFields systems={systems} saved={[]} draft={edit @draft}/>
         <drafts.Autosave name="new task"/>
         <footer>
           <button
@@ -112,7 +112,7 @@ view EditTaskForm(systems: [System], task: Task) {
           router.return_to("/tasks/{task.id}")
         }
       >
-        <TaskFields systems={systems} draft={edit @draft}/>
+        <TaskFields systems={systems} saved={task.details.workarounds} draft={edit @draft}/>
         <drafts.Autosave name="changes to a task"/>
         <footer>
           <button
