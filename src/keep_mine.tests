@@ -305,7 +305,7 @@ fn has_change(task: WrittenTask, change: Change) -> Bool {
 }
 
 // Returns all that was asked on the way.
-fn save_keeping_mine(tab: BrowserTab) -> Text {
+pub fn save_keeping_mine(tab: BrowserTab) -> Text {
   press(tab, "Save")
 
   // His tick comes in beside her systems, and she has to take one of them away first.

@@ -1,7 +1,12 @@
 // An editor who comes back to an unsaved task has all of it, or is told what's missing.
 import test_tabs { BrowserTab, css }
 import server/scenarios { kill, start, wait }
-import ./keep_mine { edit_porter_task, pick_for, porter_task, press, save_porter_task, two_editors }
+import ../share/written_task { WrittenTask }
+import ./example { with_example }
+import ./keep_mine {
+  Change, make, make_as_bo, save_keeping_mine, edit_porter_task, pick_for, porter_task, press,
+  save_porter_task, two_editors,
+}
 import ./main { play }
 
 with scenarios, test_tabs
@@ -79,5 +84,94 @@ test "typing, picks and ticks are all named, even if she left because the server
     if reason == "none" { tab.close() }
     for button in ["Save", "Edit"] { press(again, button) }
     expect not claims_unsaved_work(again)
+  })
+}
+
+fn has_her_change(task: WrittenTask, change: Change) -> Bool {
+  first = task.workarounds.first_where(it => it.id == "Book on a ward smartphone")
+  match change {
+    :rename => task.title == "Find a porter"
+    :retitle => first?.title == "Book at once"
+    :reword => first?.steps == "Ask Ada."
+    :clear_steps => first?.steps == ""
+    :pick => first?.needs.has("elevators") == true
+    :take_off => first?.needs.has("dispatch") == false
+    :need_nothing => first?.needs_no_system == true
+    :remove => first is none
+    :move_down => task.workarounds[0].id == "Page the head porter"
+    :add =>
+      task.workarounds.any(it => it.title == "Wave from the door" and it.needs == ["printers"])
+  }
+}
+
+// What she would have to read, to make her change again.
+fn words_for(change: Change) -> List<Text> {
+  match change {
+    :rename => ["Find a porter"]
+    :retitle => ["Book at once"]
+    :reword => ["Ask Ada."]
+    :clear_steps => ["Steps cleared for choice 1"]
+    :pick => ["Elevators picked for choice 1"]
+    :take_off => ["Porter dispatch left off choice 1"]
+    :need_nothing => ["Ward smartphones left off", "Needs no system ticked for choice 1"]
+    :remove => ["“Book on a ward smartphone” removed"]
+    :move_down => ["moved", "“Page the head porter”, “Book on a ward smartphone”, “Radio"]
+    :add => ["Choice 5, “Wave from the door”, added", "Printers picked for choice 5"]
+  }
+}
+
+// With `his` as none, they both change a third choice, which puts all of her draft at risk.
+test "whatever an editor left unsaved and whatever was saved meanwhile, she has it or is told" {
+  set_time_limit(3m)
+  hers = each(Change.all)
+  his: Change? = each(none, :reword, :pick, :remove, :move_down, :add)
+  play(() => {
+    admin = with_example()
+    tab = edit_porter_task(admin)
+    if his is none { pick_for(tab, 3, "Internet link") }
+    make(tab, hers)
+    press(tab, "Binder")
+    save_porter_task(admin, (edit task) => match his {
+      some(change) => make_as_bo(edit task, change)
+      none => task.workarounds[2].steps = "Use channel 4."
+    })
+
+    come_back(tab)
+    (named, says_it_is_back) = (lost(tab), tab.screen().contains("You typed this earlier"))
+    _ = save_keeping_mine(tab)
+    is_back = has_her_change(porter_task(admin), hers)
+    expect is_back or (words_for(hers).all(it => named.contains(it)) and not says_it_is_back)
+    press(tab, "Edit")
+    expect not claims_unsaved_work(tab)
+  })
+}
+
+test "work that's undone, or that someone else has saved, isn't claimed as unsaved" {
+  way = each("undone", "undone in another order", "saved by Bo")
+  play(() => {
+    admin = with_example()
+    tab = edit_porter_task(admin)
+    if way == "undone in another order" {
+      make(tab, :take_off)
+      pick_for(tab, 1, "Porter dispatch")
+    } else {
+      pick_for(tab, 1, "Elevators")
+    }
+
+    if way == "undone" { press(tab, "Remove: Elevators") }
+    press(tab, "Binder")
+    save_porter_task(admin, (edit task) => if way == "saved by Bo" {
+      task.workarounds[0].needs.push("elevators")
+    } else {
+      make_as_bo(edit task, :reword)
+    })
+
+    come_back(tab)
+    if way == "undone in another order" {
+      expect lost(tab).contains("The same systems picked again for choice 1")
+      expect not tab.screen().contains("You typed this earlier")
+    } else {
+      expect not claims_unsaved_work(tab)
+    }
   })
 }
