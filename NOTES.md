@@ -14,7 +14,7 @@ None.
 8. A system can't be removed while a workaround needs it or another system relies on it, so nothing is made to look safer than it is.
 9. The binder holds no patient information, as far as its screen and its warning can see to that. README.md has their limits.
 10. Nobody reads the binder without having signed in, and only admins see email addresses. A copy holds no account's address.
-11. Nobody overwrites, removes or vouches for a change that they haven't been shown.
+11. Nobody overwrites, removes or vouches for a change that they haven't been shown, or loses a picked system without being told.
 12. The form never saves a workaround as needing no system unless its editor says so, or it was already saved that way.
 13. A session's ending never by itself loses a reader's ticks, and nobody else sees them.
 14. A copy is always one whole binder, as the server once had it, and is never shown without its time. Rules 1 to 3 hold for it too.
@@ -73,3 +73,5 @@ None.
 - If less can go than when the question was asked, the rest still goes. If anything would go that the question didn't count, as when the example has been loaded again, nothing does, and the admin is told to press again.
 - Each system that the example loads is labeled Example in the list, on the map, on its own screen, and wherever it's picked or ticked. The label goes when technical staff or an admin save that system, even unchanged, and at no other time. It changes no answer, and a system that an earlier release loaded has none.
 - An unsaved task is kept on its editor's device until they save it or cancel, or nobody has opened it for six months. A system that was typed but not picked isn't kept with it.
+- If someone else has since changed or removed a choice that an unsaved task changed, none of it may be put back. The form then warns at its top, and lists at its foot the text, systems and ticks, and the choices that were added, removed or moved. Save or Cancel discards that list. For a task that an earlier release left unsaved, the list has only the text.
+- An unsaved task is dropped once someone else has saved the very same changes.

@@ -15,10 +15,10 @@ fn come_back(tab: BrowserTab) {
   for link in ["Tasks", "Reach a porter", "Edit"] { press(tab, link) }
 }
 
-// What the form lists as lost.
+// What the form lists below its fields, if it says that something is lost.
 fn lost(tab: BrowserTab) -> Text {
-  (_, rest) = tab.screen().cut_text("These couldn't be put back:")
-  rest else ""
+  (above, below) = tab.screen().cut_text("[Add a workaround]")
+  if above.contains("couldn't be put back") { below else "" } else { "" }
 }
 
 fn claims_unsaved_work(tab: BrowserTab) -> Bool {
@@ -173,5 +173,32 @@ test "work that's undone, or that someone else has saved, isn't claimed as unsav
     } else {
       expect not claims_unsaved_work(tab)
     }
+  })
+}
+
+test "of two tabs' unsaved tasks, one may be back and the other lost, but a waiting one is kept" {
+  is_lost = each(true, false)
+  play(() => {
+    admin = with_example()
+    tabs = [edit_porter_task(admin), edit_porter_task(admin)]
+    pick_for(tabs[0], 3, "Wi-Fi")
+    wait(2s)
+    pick_for(tabs[1], 2, "Elevators")
+    wait(2s)
+    expect lost(tabs[1]) == ""
+    for tab in tabs { tab.close() }
+    if is_lost {
+      save_porter_task(admin, (edit task) => task.workarounds[2].steps = "Use channel 4.")
+    }
+
+    tab = edit_porter_task(admin)
+    wait(2s)
+    expect tab.screen().contains("Wi-Fi picked for choice 3")
+      and tab.is_visible("Remove: Elevators")
+    expect (lost(tab) != "") == is_lost
+    for button in ["Save", "Edit"] { press(tab, button) }
+    expect porter_task(admin).workarounds[1].needs == ["pagers", "elevators"]
+    expect claims_unsaved_work(tab) == not is_lost
+      and tab.is_visible("Remove: Wi-Fi") == not is_lost
   })
 }

@@ -8,6 +8,7 @@ import ../../src/routine_tasks
 import ./layout { Missing, NeedsServer, Shell }
 import ./source
 import ./task_fields { EditorNotes, TaskFields, add_workaround }
+import ./unsaved_changes { ChangesInWords, LostWarning, earlier_drafts }
 
 view NewTaskScreen() at "/tasks/new" in Shell {
   <NeedsServer name="The task form"><NewTaskPage/></NeedsServer>
@@ -99,27 +100,38 @@ view EditTaskPage(id: Text) {
 
 view EditTaskForm(systems: [System], task: Task) {
   var draft = Draft.of(WrittenTask(task.details))
+  live earlier = earlier_drafts("edit-task", @draft.value() == WrittenTask(task.details))
+
+  // `lost` is what its editor was told of, before saving or canceling changed what would fit.
+  fn leave(lost: [drafts.Summary]) {
+    for it in lost { drafts.discard(it) }
+    router.return_to("/tasks/{task.id}")
+  }
 
   <title>"Edit a task"</title>
   <main class="flow">
     <h1>"Edit a task"</h1>
+    if not @earlier.lost.is_empty() { <LostWarning/> }
     <div class="with-margin">
       <form
+        id="edit-task"
         edits={edit @draft}
         key={task.id}
         on.submit={
+          lost = @earlier.lost
           await Server.routine_tasks.update(task.id, form)
-          router.return_to("/tasks/{task.id}")
+          leave(lost)
         }
       >
         <TaskFields systems={systems} saved={task.details.workarounds} draft={edit @draft}/>
+        <ChangesInWords systems={systems} saved={task.details} draft={edit @draft}/>
         <drafts.Autosave name="changes to a task"/>
         <footer>
           <button
             type="button"
             on.click={
               form.reset()
-              router.return_to("/tasks/{task.id}")
+              leave(@earlier.lost)
             }
           >
             "Cancel"

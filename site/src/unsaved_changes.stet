@@ -1,0 +1,111 @@
+// Tells an editor what's lost of an unsaved task. If someone else has since changed a choice that
+// it changed, `drafts.Autosave` puts none of it back, and only lists the text of the form's fields.
+import drafts { Summary }
+import editing { Draft }
+import form_state
+import locale
+import ../../share/model { System, TaskDetails, Workaround }
+import ../../share/written_task { WrittenTask, WrittenWorkaround }
+import ./lookup
+
+// Sorts out the drafts of the form that has this id. `is_as_saved` says if it shows just what's
+// saved.
+pub helper earlier_drafts(form_id: Str, is_as_saved: Bool) {
+  live here = drafts.all.filter(it => it.has_form and not it.can_continue)
+
+  // The one that the form is showing has nothing to list. An earlier release's may have nothing
+  // either.
+  live in_form: Summary? = if form_state.is_dirty(form_id) {
+    @here.filter(it => it.unshown.is_empty()).max_by(it => it.has_new_edits)
+  } else {
+    none
+  }
+
+  pub live lost = @here.filter(it => {
+    it.status is :restored | :not_saved | :may_be_saved and it.id != @in_form?.id
+  })
+
+  // Someone else has saved the very same changes, so none of them is unsaved.
+  task drop_what_is_saved {
+    run while is_as_saved and @in_form is some(it) and it.status is :restored | :not_saved
+
+    drafts.discard(it)
+  }
+}
+
+// The list is at the form's foot, out of sight of someone who saves by pressing Enter.
+pub view LostWarning() {
+  <p class="alert warning" role="alert">
+    "Some changes that you left unsaved couldn't be put back, since this task has changed. See the foot of the form, and check each choice's systems. Make them again before you save, or they're lost."
+  </p>
+}
+
+// A field that nobody sees, which spells out the changes that no other field has as text. Autosave
+// stores that with the draft, and lists it with the rest.
+pub view ChangesInWords(systems: [System], saved: TaskDetails, edit draft: Draft<WrittenTask>) {
+  live words = changes(systems, saved, @draft).join("\n")
+
+  <textarea
+    hidden
+    aria-label="Systems and choices"
+    form-part={edit @draft}
+    value={@words}
+  ></textarea>
+}
+
+// Each says how the draft differs from what's saved, which is true whichever of them has changed.
+fn changes(systems: [System], saved: TaskDetails, draft: Draft<WrittenTask>) -> List<Text> {
+  var lines = List<Text>()
+  if draft.title.text().is_blank() { lines.push("The task's name cleared.") }
+  for at, row in draft.workarounds {
+    was: read Workaround? = saved.workarounds.first_where(it => it.id == row.id.text())
+    choice = "{at + 1}, “{row.title.text()}”"
+    if was is none { lines.push("Choice {choice}, added.") }
+    lines.append(changes_to_choice(systems, was, row).map(change => "{change} choice {choice}."))
+  }
+
+  ids = draft.workarounds.map(row => Text(row.id.text()))
+  saved_ids = saved.workarounds.map(it => Text(it.id))
+  for it in saved.workarounds.filter(way => not ids.has(way.id)) {
+    lines.push("“{it.title}” removed.")
+  }
+
+  if ids.filter(id => saved_ids.has(id)) != saved_ids.filter(id => ids.has(id)) {
+    titles = draft.workarounds.map(row => "“{row.title.text()}”")
+    lines.push("Choices moved into this order: {titles.join(", ")}.")
+  }
+
+  lines
+}
+
+// The choice's name goes after each of these. `was` is none for a new choice.
+fn changes_to_choice(
+  systems: [System],
+  was: read Workaround?,
+  row: Draft<WrittenWorkaround>,
+) -> List<Text> {
+  var lines = List<Text>()
+  (had, has) = (was?.needs else [], row.needs.value() else [])
+  (picked, left_off) = (has.filter(id => not had.has(id)), had.filter(id => not has.has(id)))
+  if not picked.is_empty() { lines.push("{names(systems, picked)} picked for") }
+  if not left_off.is_empty() { lines.push("{names(systems, left_off)} left off") }
+  if lines.is_empty() and had != has { lines.push("The same systems picked again for") }
+
+  is_ticked = row.needs_no_system.value() == true
+  if is_ticked != (was is not none and had.is_empty()) {
+    lines.push("Needs no system {if is_ticked { "ticked" } else { "unticked" }} for")
+  }
+
+  if was is some(it) {
+    if row.title.text().is_blank() { lines.push("What to do cleared for") }
+    if row.steps.text().is_blank() and row.steps.text() != it.steps {
+      lines.push("Steps cleared for")
+    }
+  }
+
+  lines
+}
+
+fn names(systems: [System], ids: [Text]) -> Text {
+  locale.list(ids.map(id => lookup.system_name(systems, id)))
+}
