@@ -1,10 +1,12 @@
 // A binder that's open as its server goes never looks newer than it is.
+import test_server
 import test_tabs { BrowserTab, css }
 import server/scenarios { becomes_true, kill, move_clock, start, wait }
 import ./example { with_example }
 import ./keep_mine { edit_porter_task, pick_for, porter_task, press }
 import ./main { play }
 import ./opening_the_copy { counts, notice, reader_tab }
+import ./systems { add_system }
 
 with scenarios, test_tabs
 
@@ -60,5 +62,54 @@ test "a form that's open as the server goes keeps what's in it, and saves once i
     expect tab.value(field) == "Half done"
     press(task_tab, "Save")
     expect porter_task(admin).workarounds[2].needs == ["radios", "wifi"]
+  })
+}
+
+type Cut = dead_server | offline | lost_calls
+
+fn minutes_past_nine(moment: Moment) -> Int { moment.ms() / 60_000 % 60 }
+
+// The tab is open for long enough that the time of its opening, or of its last stored copy, is
+// wrong.
+test "however the server is lost, the time is never late, nor over five minutes early" {
+  set_time_limit(3m)
+  cut = each(Cut.all)
+  history = each("quiet", "hidden", "storage is full", "changed at the last moment")
+  play(() => {
+    (admin, tab) = (with_example(), reader_tab("rae", "/paper"))
+    if history == "hidden" { tab.hide() }
+    if history == "storage is full" { tab.set_storage_full(true) }
+    for _ in 0..14 {
+      wait(30s)
+      expect notice(tab) == []
+    }
+
+    if history == "changed at the last moment" {
+      _ = add_system(admin, "Fax")
+      wait(100ms)
+    }
+
+    lost_at = minutes_past_nine(Clock.now())
+    match cut {
+      :dead_server => kill()
+      :offline => tab.set_network(:offline)
+      :lost_calls => tab.set_network(:lost_request(test_server.every_time), only: "/_calls/")
+    }
+
+    wait(1m)
+    said = notice(tab)
+    expect [0, 1, 2, 3, 4].any(early => {
+      said == ["Offline copy, as of Mar 1, 2027, 9:{(lost_at - early).zero_pad(2)} AM."]
+    })
+
+    move_clock(48h)
+    for _ in 0..10 {
+      wait(7s)
+      expect notice(tab) == said and tab.has_text(css("hgroup"), "Paper copy of Mar 1, 2027.")
+    }
+
+    if cut is :dead_server { start([]) } else { tab.set_network(:ok) }
+    expect becomes_true(1m, () => notice(tab) == [])
+    expect tab.has_text(css("hgroup"), "Paper copy of Mar 3, 2027.")
   })
 }
