@@ -21,6 +21,7 @@ None.
 15. Nobody is shown another account's copy, or a copy after signing out.
 16. Removing the example never removes or alters a department, or a task or system that isn't labeled Example.
 17. Removing the example is a single change, so no reader, copy or restart ever finds it partway through.
+18. A binder that has lost its server never looks newer than it is, on screen or on paper.
 
 ## Who may do what
 | Person | May |
@@ -45,10 +46,10 @@ None.
 - Ticks belong to one account in one browser. Its tabs share them, and they last until they're cleared, that person signs out, or someone else signs in there. If a session ends in any other way, even by a password reset, they're hidden until that account signs in there again. People who share an account and a browser share their ticks.
 - A tick on a system that has been removed doesn't count. One on an example system counts again if the example is loaded again, unless the ticks were cleared meanwhile.
 - The age that's shown beside the ticks is that of the oldest one that still counts, and is "just now" for its first minute.
-- While the server can't be reached, an open binder says that it's out of date, and goes on using what it last had. A save that's waiting doesn't stop its links from working, though a dialog can't be closed in the first 30 seconds of its save.
+- Within a minute of losing the server, an open binder says "Offline copy, as of" on every screen, as one that's opened from the copy does. That can't be dismissed, and goes within a minute of the server's return. Unlike the copy, it keeps its buttons and its open forms, with what's in them. A save that's waiting doesn't stop its links from working, though a dialog can't be closed in the first 30 seconds of its save.
 - While someone is signed in and connected, on any screen, their browser keeps a copy of the whole binder, unasked. It follows a change within ten seconds, and a tab that has fallen behind never puts back an older one. A failed update leaves the last whole copy with its own time, and a copy never crowds out the ticks.
 - If the server is unreachable, failing or silent as the page opens, the copy is shown within ten seconds. That covers the reader's screen, Tasks, Review, Systems, each task and system, and the paper copy, with the same ticks. With no copy, the page says so and points to the ward's paper copy.
-- Each screen that's drawn from the copy, and a paper copy that's printed from it, says "Offline copy, as of" the time when this browser last knew it to be current. That's at most five minutes early, and never late. After seven days it adds "over a week old", as a warning, and it still opens.
+- Each screen that's drawn from the copy, and a paper copy that's printed from it, says "Offline copy, as of" the time when this browser last knew it to be current. That's at most five minutes early, and never late. After seven days it adds "over a week old", as a warning and with no reload, and it still opens. A paper copy is always dated by that time, and not by the day that it's printed.
 - A binder that's opened from the copy offers no change and queues none. The task forms, People, Departments and Change password say that they need the server, and an unsaved task waits.
 - Within a minute of the server's return the current binder replaces the copy, with no reload, and the reader keeps their ticks, screen and search.
 - A copy belongs to one account in one browser. Signing out erases it, even with no server, and so does another account's signing in. Once the browser has heard that the session ended, it doesn't open until that account signs in again.

@@ -99,12 +99,13 @@ test "the copy's time stays in sight on a scrolled screen, and nothing covers th
     expect tab.bounding_box(css("h1")).y < 0.0 and (box.y - bar.height).abs() < 1.0
     expect not tab.screen().contains("couldn't be brought up to date")
 
-    // A binder that's current again says so as usual, if it loses its server once more.
+    // The same notice comes back if the server is lost once more.
     tab.set_network(:ok)
     expect becomes_true(1m, () => notice(tab) == [])
     tab.set_network(:offline)
-    expect becomes_true(1m, () => tab.screen().contains("couldn't be brought up to date"))
-    expect notice(tab) == []
+    expect becomes_true(1m, () => notice(tab).size == 1)
+    wait(1s)
+    expect not tab.screen().contains("couldn't be brought up to date")
   })
 }
 

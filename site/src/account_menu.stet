@@ -39,7 +39,7 @@ pub view AccountMenu(name: Str) {
 
 // An open binder may not have noticed yet that its server has gone, so this asks.
 fn is_server_there() -> Bool {
-  source.is_server
+  source.has_answer
     and await race(
       () => {
         _ = await Server.account.me() catch error { return error.kind is :signed_out }

@@ -1,4 +1,4 @@
-// Keeps this browser's copy of the binder current.
+// Keeps this browser's copy of the binder current, and finds out whether the server is there.
 import notices
 import tab
 import ../../share/model { Binder }
@@ -14,23 +14,27 @@ const pause = 4s
 // The copy's time may be five minutes early, and a browser may hold up a hidden tab for one.
 const renew_after = 2m
 
+// A lost server has to be noticed within a minute, and a query waits half of that for a silent one.
+const check_after = 15s
+
 fn copy_of(contents: Binder, me: Me, as_of: Moment) -> OfflineCopy {
   OfflineCopy { contents, as_of, reader_name: me.name, is_admin: me.is_admin }
 }
 
 // A time in the future means that the clock has been put right since.
+fn is_within(age: Duration, then: Moment, now: Moment) -> Bool { then <= now < then + age }
+
 fn is_up_to_date(stored: OfflineCopy?, contents: Binder, me: Me, now: Moment) -> Bool {
   stored is some(it)
     and it == copy_of(contents, me, it.as_of)
-    and it.as_of <= now < it.as_of + renew_after
+    and is_within(renew_after, it.as_of, now)
 }
 
-// How the last round went: whether the browser refused the copy, or the server didn't answer.
+// Whether the browser refused the copy in the last round.
 pub var is_refused = false
-var is_unanswered = false
 pub var page = PageState.on_its_way
 
-pub live is_cut_off = @is_unanswered or notices.all.any(it => it.kind is :out_of_date)
+pub live is_hearing = source.is_connected and not notices.all.any(it => it.kind is :out_of_date)
 
 // Does its work for as long as it's drawn.
 pub view Keeper() {
@@ -38,26 +42,28 @@ pub view Keeper() {
     run while not Server.session_ended
 
     loop {
-      shown = source.contents
+      heard = source.answer?.contents
       await update()
       await sleep(1s)
       @page = await stored_page.state()
-      await race(() => await sleep(pause - 1s), () => await until source.contents != shown)
+      await race(() => await sleep(pause - 1s), () => await until source.answer?.contents != heard)
     }
   }
 }
 
 // What's on the screen only says when to ask. It's never stored, since it may have fallen behind.
 fn update() {
-  if not await offline_copy.load() {
-    (@is_refused, @is_unanswered) = (true, false)
-    return
-  }
+  can_store = await offline_copy.load()
+  if not can_store { @is_refused = true }
 
   // A hidden tab isn't told of changes.
   asked_at = Clock.now()
-  is_following = tab.visible and not @is_cut_off
-  if is_following and is_up_to_date(offline_copy.stored, source.contents, source.me, asked_at) {
+  is_current = tab.visible
+    and @is_hearing
+    and source.as_of is some(it)
+    and is_within(check_after, it, asked_at)
+  if is_current and not can_store { return }
+  if is_current and is_up_to_date(offline_copy.stored, source.contents, source.me, asked_at) {
     @is_refused = false
     return
   }
@@ -65,13 +71,13 @@ fn update() {
   (contents, me) = await all(
     () => await Server.binder.contents(),
     () => await Server.account.me(),
-  ) catch _ {
-    @is_unanswered = true
+  ) catch error {
+    if error.kind is not :signed_out { source.note_no_answer() }
     return
   }
 
-  @is_unanswered = false
-  if contents != source.contents or me != source.me { Server.refresh() }
+  if not source.confirm(contents, me, asked_at) { Server.refresh() }
+  if not can_store { return }
   is_kept = is_up_to_date(offline_copy.stored, contents, me, asked_at)
     or await offline_copy.replace_with(copy_of(contents, me, asked_at))
   @is_refused = not is_kept

@@ -29,9 +29,9 @@ pub view Layout(children: view()) {
 pub view Shell(children: view()) in Layout {
   <source.Follow/>
 
-  // One arm draws both, so that a screen keeps its search when the server comes back.
+  // One arm draws them all, so that a screen keeps its search as the server goes and comes back.
   match source.current {
-    :server(_) | :offline(_) => <Frame>children()</Frame>
+    :server(_) | :cut_off(_) | :offline(_) => <Frame>children()</Frame>
     :signed_out => <Refused error={calls.refusal(:signed_out)}/>
     :nothing => <NoCopy/>
     :waiting => {}
@@ -57,11 +57,11 @@ view Frame(children: view()) {
       </nav>
       <div class="row"><AccountMenu name={source.me.name}/></div>
     </header>
-    if source.offline is some(it) { <OfflineNotice as_of={it.as_of}/> }
+    if not source.is_connected and source.as_of is some(it) { <OfflineNotice as_of={it}/> }
     children()
 
     // This would offer to discard an unsaved task, whose form is only waiting for the server.
-    if source.is_server { <drafts.UnsavedDrafts/> }
+    if source.has_answer { <drafts.UnsavedDrafts/> }
     <toasts.ToastList/>
     // Below, a tip would cover the next system to tick.
     <tooltips.Tooltips placement={floating.Placement { side: :right, align: :center }}/>
@@ -89,7 +89,7 @@ view NoCopy() {
 
 // Goes around a screen that the copy can't stand in for.
 pub view NeedsServer(name: Str, children: view()) {
-  if source.is_server {
+  if source.has_answer {
     children()
   } else {
     <title>{name}</title>

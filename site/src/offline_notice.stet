@@ -1,4 +1,4 @@
-// Says that a screen is drawn from the copy, and how old that is. It's printed too.
+// Says that a screen is drawn with no server, and how old its binder is. It's printed too.
 import icons { Icon }
 import locale
 import notices

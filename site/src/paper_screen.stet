@@ -14,7 +14,6 @@ view PaperScreen(edit department: Text = "") at "/paper" in Shell {
   live contents = source.contents
   live failures = single_failures(@contents.systems)
   live shown = @contents.tasks.filter(it => is_shown(@contents.departments, @department, it))
-  var opened = Clock.now()
 
   <title>"Downtime workarounds"</title>
   <main class="flow">
@@ -22,7 +21,8 @@ view PaperScreen(edit department: Text = "") at "/paper" in Shell {
       <hgroup>
         <h1>"Downtime workarounds"</h1>
         <p>
-          "Paper copy of {locale.moment_date(source.offline?.as_of else @opened)}. For each task, use the first workaround whose systems are all working. If none is left, tell the person in charge of your area."
+          if source.as_of is some(it) { "Paper copy of {locale.moment_date(it)}. " }
+          "For each task, use the first workaround whose systems are all working. If none is left, tell the person in charge of your area."
         </p>
       </hgroup>
       <div class="row controls">

@@ -28,9 +28,8 @@ fn readiness_of(
 }
 
 pub view ReadinessLine() {
-  live is_connected = source.is_server and not keeper.is_cut_off
   live readiness = readiness_of(
-    if @is_connected { source.contents } else { none },
+    if keeper.is_hearing { source.contents } else { none },
     offline_copy.stored,
     keeper.is_refused,
     keeper.page,

@@ -5,14 +5,33 @@ import ../../src/account { Me }
 import ../../src/binder
 import ./offline_copy { OfflineCopy }
 
-pub data Answer { contents: Binder, me: Me }
-pub type Source = server(Answer) | offline(OfflineCopy) | signed_out | waiting | nothing
+// The server had `contents` at `as_of` or later.
+pub data Answer { contents: Binder, me: Me, as_of: Moment }
+
+// `cut_off` is for a page that has lost its server, and `offline` for one that has never had it.
+pub type Source =
+  | server(Answer)
+  | cut_off(Answer)
+  | offline(OfflineCopy)
+  | signed_out
+  | waiting
+  | nothing
 
 // How long the page has gone without an answer since it opened.
 type Delay = brief | long | too_long
 
-fn choose(answer: Answer?, stored: OfflineCopy?, is_signed_out: Bool, delay: Delay) -> Source {
-  claim if answer is some(it) { result == :server(it) } else { result is not :server(_) }
+fn choose(
+  answer: Answer?,
+  is_cut_off: Bool,
+  stored: OfflineCopy?,
+  is_signed_out: Bool,
+  delay: Delay,
+) -> Source {
+  claim match answer {
+    some(it) => result == (if is_cut_off { Source.cut_off(it) } else { Source.server(it) })
+    none => result is not :server(_) and result is not :cut_off(_)
+  }
+
   claim if result is :offline(it) { stored == it and not is_signed_out }
 
   // Nobody is left waiting, or sent to the paper copy, while there's a copy that they may see.
@@ -20,7 +39,10 @@ fn choose(answer: Answer?, stored: OfflineCopy?, is_signed_out: Bool, delay: Del
     result is :offline(_)
   }
 
-  if answer is some(it) { return :server(it) }
+  if answer is some(it) {
+    return if is_cut_off { :cut_off(it) } else { :server(it) }
+  }
+
   if is_signed_out { return :signed_out }
   if stored is some(it) and delay is not :brief { return :offline(it) }
   if delay is :too_long { :nothing } else { :waiting }
@@ -29,50 +51,81 @@ fn choose(answer: Answer?, stored: OfflineCopy?, is_signed_out: Bool, delay: Del
 // `Shell` draws no screen unless there's a binder, so the blank one is never seen.
 fn contents_of(shown: Source) -> Binder {
   claim if shown is :server(it) { result == it.contents }
+  claim if shown is :cut_off(it) { result == it.contents }
   claim if shown is :offline(it) { result == it.contents }
 
   match shown {
-    :server(it) => it.contents
+    :server(it) | :cut_off(it) => it.contents
     :offline(it) => it.contents
     else => Binder { systems: [], departments: [], tasks: [] }
   }
 }
 
-// The screens only offer the changes that this allows.
+// When those contents were last known to be current.
+fn time_of(shown: Source) -> Moment? {
+  claim if shown is :server(it) { result == it.as_of }
+  claim if shown is :cut_off(it) { result == it.as_of }
+  claim if shown is :offline(it) { result == it.as_of }
+
+  match shown {
+    :server(it) | :cut_off(it) => it.as_of
+    :offline(it) => it.as_of
+    else => none
+  }
+}
+
+// The screens only offer the changes that this allows. Losing the server takes none away, since
+// that would close the forms that are open.
 fn me_of(shown: Source) -> Me {
-  claim shown is :server(_)
+  claim shown is :server(_) | :cut_off(_)
     or (result.edits.is_empty() and not result.may_record_systems and not result.is_admin)
 
-  if shown is :server(it) { return it.me }
+  if shown is :server(it) | :cut_off(it) { return it.me }
   name = if shown is :offline(it) { copy it.reader_name } else { "" }
   Me { name, edits: [], may_record_systems: false, is_admin: false }
 }
 
 // The server's last answer. It outlasts the server and the session, so an open screen stays put.
-var answer: Answer? = none
+pub var answer: Answer? = none
+var is_cut_off = false
 var was_refused = false
 var delay = Delay.brief
 
 pub live current =
-  choose(@answer, offline_copy.stored, @was_refused or Server.session_ended, @delay)
+  choose(@answer, @is_cut_off, offline_copy.stored, @was_refused or Server.session_ended, @delay)
 
 pub live contents = contents_of(@current)
 pub live me = me_of(@current)
-pub live is_server = @current is :server(_)
+pub live as_of = time_of(@current)
+pub live has_answer = @answer is not none
+pub live is_connected = @current is :server(_)
 pub live offline: OfflineCopy? = if @current is :offline(it) { it } else { none }
+
+// This lasts until `confirm` works, so that a page which is behind keeps its notice.
+pub fn note_no_answer() { @is_cut_off = true }
+
+// Takes what the server said when it was asked at `asked_at`. Returns false if the page has
+// something else, and so isn't known to be current.
+pub fn confirm(contents: Binder, me: Me, asked_at: Moment) -> Bool {
+  if @answer?.contents != contents or @answer?.me != me { return false }
+  (@answer, @is_cut_off) = (Answer { contents, me, as_of: asked_at }, false)
+  true
+}
 
 // Keeps all of that up to date for as long as it's drawn. Stet goes on trying a query that fails.
 pub view Follow() {
   live asked_contents = Server.binder.contents()
   live asked_me = Server.account.me()
+  var first_asked = Clock.now()
 
   task live { await Server.follow_changes() }
 
+  // An answer may have waited for days in a sleeping tab, so its coming doesn't move the time on.
   task take_answer {
     restart on @asked_contents, @asked_me
 
     if @asked_contents is some(contents) and @asked_me is some(me) {
-      @answer = Answer { contents, me }
+      @answer = Answer { contents, me, as_of: @answer?.as_of else @first_asked }
     }
   }
 
