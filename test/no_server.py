@@ -4,6 +4,7 @@ import concurrent.futures
 import contextlib
 import json
 import os
+import signal
 import socket
 import subprocess
 import threading
@@ -136,6 +137,13 @@ def stored_copies(tab):
     })()""")
 
 
+def make_red_phones_rely_on_the_network(server):
+    systems = server.call("binder/contents")["systems"]
+    was = next(it["details"] for it in systems if it["id"] == "red-phones")
+    change = {"was": was, "now": was | {"relies_on": ["network"]}}
+    server.call("systems/update", id="red-phones", change=change)
+
+
 def a_restarted_browser_opens_the_copy_until_the_server_is_back(server):
     contents = server.call("binder/contents")
     porter = next(it["id"] for it in contents["tasks"] if it["details"]["title"] == "Reach a porter")
@@ -143,9 +151,7 @@ def a_restarted_browser_opens_the_copy_until_the_server_is_back(server):
         sign_in(browser.open(f"{server.url}/review"), "rae", then="Where would a single failure")
         time.sleep(10)
 
-    was = next(it["details"] for it in contents["systems"] if it["id"] == "red-phones")
-    change = {"was": was, "now": was | {"relies_on": ["network"]}}
-    server.call("systems/update", id="red-phones", change=change)
+    make_red_phones_rely_on_the_network(server)
     server.stop()
     with server.browser("rae") as browser:
         tab = open_in_time(browser, server.url, OFFLINE)
@@ -168,6 +174,37 @@ def a_restarted_browser_opens_the_copy_until_the_server_is_back(server):
         server.stop()
         tab.wait_until(lambda: READY not in tab.text(), 20)
         assert counts(open_in_time(browser, server.url, OFFLINE)) == [2, 4, 4]
+
+
+def a_frozen_tab_wakes_to_the_newer_copy_and_its_time(server):
+    with server.browser("rae") as browser:
+        first = browser.open(server.url)
+        sign_in(first, "rae")
+        first.click("Hospital network")
+        second = browser.open(server.url)
+        second.wait_for(READY)
+        assert counts(first) == counts(second) == [2, 6, 2]
+
+        first.send("Page.setWebLifecycleState", state="frozen")
+        make_red_phones_rely_on_the_network(server)
+        time.sleep(12)
+        server.stop()
+        second.send("Page.close")
+        first.send("Page.setWebLifecycleState", state="active")
+        first.wait_until(lambda: counts(first) == [2, 4, 4] and notice(first), 60)
+        assert "Call Imaging on the red phone" not in first.texts("article h4")
+        assert notice(first) == notice(open_in_time(browser, server.url, OFFLINE))
+
+
+def an_open_binder_gives_its_time_within_a_minute_of_a_silent_server(server):
+    with server.browser("rae") as browser:
+        tab = browser.open(server.url)
+        sign_in(tab, "rae")
+        server.process.send_signal(signal.SIGSTOP)
+        tab.wait_for(OFFLINE, 60)
+        server.process.send_signal(signal.SIGCONT)
+        tab.wait_for(READY, 60)
+        assert notice(tab) == []
 
 
 def a_copy_is_erased_by_a_sign_out_and_by_another_sign_in(server):
@@ -262,6 +299,8 @@ if __name__ == "__main__":
 
     stories = [
         a_restarted_browser_opens_the_copy_until_the_server_is_back,
+        a_frozen_tab_wakes_to_the_newer_copy_and_its_time,
+        an_open_binder_gives_its_time_within_a_minute_of_a_silent_server,
         a_copy_is_erased_by_a_sign_out_and_by_another_sign_in,
         a_full_browser_keeps_its_last_copy_and_its_ticks,
         a_browser_that_has_lost_the_page_is_not_ready,
