@@ -27,9 +27,20 @@ fn choose(
   is_signed_out: Bool,
   delay: Delay,
 ) -> Source {
-  claim match answer {
-    some(it) => result == (if is_cut_off { Source.cut_off(it) } else { Source.server(it) })
-    none => result is not :server(_) and result is not :cut_off(_)
+  claim (result is :server(_) | :cut_off(_)) == (answer is not none)
+  claim (result is :server(_)) == (answer is not none and not is_cut_off)
+  claim if result is :server(it) { answer == it }
+
+  // With no server, neither binder on the device is newer than the one shown, which has its own
+  // time.
+  claim if result is :cut_off(shown) and answer is some(own) {
+    shown.me == own.me
+      and shown.as_of >= own.as_of
+      and (is_signed_out or stored is not some(it) or shown.as_of >= it.as_of)
+      and (shown == own
+        or (stored?.contents == shown.contents
+          and stored?.as_of == shown.as_of
+          and not is_signed_out))
   }
 
   claim if result is :offline(it) { stored == it and not is_signed_out }
