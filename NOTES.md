@@ -47,6 +47,7 @@ None.
 - A tick on a system that has been removed doesn't count. One on an example system counts again if the example is loaded again, unless the ticks were cleared meanwhile.
 - The age that's shown beside the ticks is that of the oldest one that still counts, and is "just now" for its first minute.
 - Within a minute of losing the server, an open binder says "Offline copy, as of" on every screen, as one that's opened from the copy does. That can't be dismissed, and goes within a minute of the server's return. Unlike the copy, it keeps its buttons and its open forms, with what's in them. A save that's waiting doesn't stop its links from working, though a dialog can't be closed in the first 30 seconds of its save.
+- A tab that has no server shows the newer of its own binder and that account's copy, with that one's time, within a minute of waking. It keeps its ticks, screen and search.
 - While someone is signed in and connected, on any screen, their browser keeps a copy of the whole binder, unasked. It follows a change within ten seconds, and a tab that has fallen behind never puts back an older one. A failed update leaves the last whole copy with its own time, and a copy never crowds out the ticks.
 - If the server is unreachable, failing or silent as the page opens, the copy is shown within ten seconds. That covers the reader's screen, Tasks, Review, Systems, each task and system, and the paper copy, with the same ticks. With no copy, the page says so and points to the ward's paper copy.
 - Each screen that's drawn from the copy, and a paper copy that's printed from it, says "Offline copy, as of" the time when this browser last knew it to be current. That's at most five minutes early, and never late. After seven days it adds "over a week old", as a warning and with no reload, and it still opens. A paper copy is always dated by that time, and not by the day that it's printed.

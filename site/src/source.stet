@@ -50,8 +50,15 @@ fn choose(
     result is :offline(_)
   }
 
-  if answer is some(it) {
-    return if is_cut_off { :cut_off(it) } else { :server(it) }
+  if answer is some(own) {
+    if not is_cut_off { return :server(own) }
+
+    // Another tab may have stored a newer binder while this one slept.
+    if stored is some(it) and it.as_of > own.as_of and not is_signed_out {
+      return :cut_off(Answer { ..own, contents: it.contents, as_of: it.as_of })
+    }
+
+    return :cut_off(own)
   }
 
   if is_signed_out { return :signed_out }
@@ -123,6 +130,16 @@ pub fn confirm(contents: Binder, me: Me, asked_at: Moment) -> Bool {
   true
 }
 
+// When this tab or another last found the server to have the binder that's in `answer`.
+fn last_confirmed() -> Moment? {
+  own = try @answer
+  if offline_copy.stored is some(it) and it.contents == own.contents {
+    return max(own.as_of, it.as_of)
+  }
+
+  own.as_of
+}
+
 // Keeps all of that up to date for as long as it's drawn. Stet goes on trying a query that fails.
 pub view Follow() {
   live asked_contents = Server.binder.contents()
@@ -136,7 +153,7 @@ pub view Follow() {
     restart on @asked_contents, @asked_me
 
     if @asked_contents is some(contents) and @asked_me is some(me) {
-      @answer = Answer { contents, me, as_of: @answer?.as_of else @first_asked }
+      @answer = Answer { contents, me, as_of: last_confirmed() else @first_asked }
     }
   }
 
