@@ -1,14 +1,16 @@
 // No new name can be mistaken for another by its case, its spaces or what can't be seen.
 import calls { Edit }
-import server/scenarios
+import random
+import unicode
+import server/scenarios { TestClient }
 import ../share/model { SystemDetails }
-import ../share/wording { Name }
-import ./departments { add_department, department_named }
+import ../share/wording { Name, Title }
+import ./departments { DepartmentDetails, add_department, department_named }
 import ./example { with_example }
 import ./main { play }
 import ./people { invited }
 import ./routine_tasks { as_written }
-import ./systems { add_system, system_named }
+import ./systems { add_system, system_details, system_named }
 
 with scenarios
 
@@ -34,5 +36,76 @@ test "a stray space makes no second task in a department, and no second departme
     _ = add_department("Main theatres")
     expect add_department("Main  theatres") fails e
       and e.message == "There's already a department with that name."
+  })
+}
+
+const spaces: List<Text> = [" ", "\u{a0}", "\u{202f}", "\u{2007}", "\u{2003}", "\u{3000}", "\t"]
+const unseen: List<Text> = ["\u{200b}", "\u{200c}", "\u{200d}", "\u{2060}", "\u{feff}", "\u{ad}"]
+
+fn one_of(choices: [Text], edit rng: random.Rng) -> Text { copy choices[rng.below(choices.size)] }
+
+// Spells a name in another way that a reader would take for the same.
+fn disguised(name: Str, edit rng: random.Rng) -> Text {
+  var spelled = ""
+  for letter in (if rng.below(2) == 0 { unicode.nfd(name) } else { Text(name) }).chars {
+    for _ in 0..(if letter == ' ' { 1 + rng.below(3) } else { 1 }) {
+      if rng.below(4) == 0 { spelled.add(one_of(unseen, edit rng)) }
+      if letter == ' ' {
+        spelled.add(one_of(spaces, edit rng))
+      } else {
+        spelled.push_char(if rng.below(4) == 0 { unicode.upper_char(letter) } else { letter })
+      }
+    }
+  }
+
+  if rng.below(3) == 0 { "\u{200b} {spelled} \u{200b}" } else { spelled }
+}
+
+type Named = system | department | task
+
+// Gives the row with this id that name, or adds a row if there's no id.
+fn give_name(admin: TestClient, kind: Named, id: Text?, was: Str, name: Str) -> Text {
+  match kind {
+    :system => {
+      known = id else return add_system(admin, Name(name))
+      change = Edit.of(system_details(Name(was)), system_details(Name(name)))
+      _ = admin.send(Server.systems.update(known, change))
+      known
+    }
+    :department => {
+      now = DepartmentDetails { name: Name(name) }
+      known = id else return admin.send(Server.departments.add(now))
+      change = Edit.of(DepartmentDetails { name: Name(was) }, now)
+      _ = admin.send(Server.departments.update(known, change))
+      known
+    }
+    :task => {
+      (imaging, now) = (department_named("Imaging").id, as_written(Title(name)))
+      known = id else return admin.send(Server.routine_tasks.add(imaging, now))
+      _ = admin.send(Server.routine_tasks.update(known, Edit.of(as_written(Title(was)), now)))
+      known
+    }
+  }
+}
+
+test "however a name is respelled, only its own row may have it, and any other name is free" {
+  set_time_limit(2m)
+  kind = each(Named.all)
+  var rng = random.new(1)
+  play(() => {
+    admin = with_example()
+    var name = "Café à emporter"
+    (own, other) = (give_name(admin, kind, none, "", name), give_name(admin, kind, none, "", "Fax"))
+    for _ in 0..40 {
+      twin = disguised("Café à emporter", edit rng)
+      expect give_name(admin, kind, none, "", twin) fails e and e.message.contains("already")
+      expect give_name(admin, kind, other, "Fax", twin) fails e and e.message.contains("already")
+      _ = give_name(admin, kind, own, name, twin)
+      name = twin
+    }
+
+    for unlike in ["Cafe a emporter", "Caféà emporter", "Café-à emporter", "Café à em porter"] {
+      expect give_name(admin, kind, none, "", unlike) succeeds
+    }
   })
 }
