@@ -22,6 +22,7 @@ None.
 16. Removing the example never removes or alters a department, or a task or system that isn't labeled Example.
 17. Removing the example is a single change, so no reader, copy or restart ever finds it partway through.
 18. A binder that has lost its server never looks newer than it is, on screen or on paper.
+19. No new name differs from another only by case, repeated spaces or zero-width characters. That goes for systems, departments, and the tasks of one department.
 
 ## Who may do what
 | Person | May |
@@ -63,7 +64,7 @@ None.
 - A task is only saved if each workaround has either some systems or a tick in Needs no system, and never both. Neither changes the other, and until a choice has one, the form's Weak points names that choice. A workaround that's saved with no systems counts as ticked.
 - Above each Keep mine, the form shows what the other person saved there: the whole text, or the systems or editors by name, with those that Keep mine would take off or add. If one of them removed a choice that the other changed, or both moved some, it lists the saved choices in order, with the steps and systems of any that the form lacks.
 - Systems may rely on each other in a circle, and then they fail together. None may rely on itself.
-- No two systems, no two departments and no two tasks of one department have the same name, ignoring case.
+- In comparing names, any run of spaces of any kind counts as one, and spaces at the ends and invisible characters, such as a soft hyphen, don't count. A name is saved as it was typed. Twins that an earlier release saved stay, and block nothing, but neither can be renamed to another spelling of that name.
 - Saving a task, or pressing Still correct, marks it as checked by that editor. After 365 days its own screen and the list of tasks label it as due for a check, and it's still offered. Still correct is disabled while the editor's ticks hide any of its steps.
 - Earlier versions of a task can't be seen or brought back.
 - A department can only be removed once it has no tasks.

@@ -1,10 +1,10 @@
 // What admins do: list the departments, and choose who edits each one's tasks.
 import calls { Edit, Seen }
-import unicode
 import server/backend { Staff, Tx }
 import ../share/patient_details { is_fit_to_save }
 import ../share/wording { patient_warning }
 import ./access
+import ./names { key_of }
 import ./state { SavedDepartment, State }
 
 pub type DepartmentDetails = state.DepartmentDetails
@@ -81,8 +81,8 @@ export mutation remove(_admin: Staff, edit db: State, seen: Seen<ManagedDepartme
 
 fn check_details(db: State, tx: Tx, id: Str, details: DepartmentDetails) {
   if not is_fit_to_save(details.name) { fail calls.invalid(patient_warning, field: "name") }
-  namesake = db.departments.find(it => it.name, unicode.name_key(details.name))
-  if namesake is some((other_id, _)) and other_id != id {
+  namesakes = db.departments.all_with_key(it => it.name, key_of(details.name)).keys()
+  if db.departments.get(id)?.details.name != details.name and namesakes.any(it => it != id) {
     fail calls.invalid("There's already a department with that name.", field: "name")
   }
 

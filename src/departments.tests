@@ -1,4 +1,5 @@
 import calls { Edit, Seen }
+import server/saved_state
 import server/scenarios { TestClient }
 import ../share/wording { Name }
 import ./account { signed_in }
@@ -6,6 +7,7 @@ import ./binder
 import ./main { play }
 import ./people { invited }
 import ./routine_tasks { as_written }
+import ./twin_names { saved_with_twins }
 
 with scenarios
 
@@ -140,4 +142,10 @@ test "after any three steps by admins, every editor has an account that isn't di
       expect editors.all(id => enabled.has(id))
     }
   })
+}
+
+test "a department that's already saved as a twin can keep its name, but not take the other's" {
+  (db, tx) = (saved_with_twins(), saved_state.fake_tx("ada", Moment.epoch(), 0))
+  expect check_details(db, tx, "second", DepartmentDetails { name: "Main  theatres" }) succeeds
+  expect check_details(db, tx, "second", DepartmentDetails { name: "Main theatres" }) fails _
 }

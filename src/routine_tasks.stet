@@ -100,7 +100,8 @@ fn row_to_save(db: State, tx: Tx, id: Str, department_id: Text, written: Written
   details = written.details() else fail calls.invalid("List from 1 to 20 workarounds.")
   if not details.is_fit_to_save() { fail calls.invalid(patient_warning) }
   task = SavedTask { department_id, details, checked: checked_now(tx) }
-  if db.tasks.find(it => it.title, task.title_key()) is some((other_id, _)) and other_id != id {
+  namesakes = db.tasks.all_with_key(it => it.title, task.title_key()).keys()
+  if db.tasks.get(id)?.details.title != details.title and namesakes.any(it => it != id) {
     fail calls.invalid("This department already has a task with that name.", field: "title")
   }
 

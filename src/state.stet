@@ -1,12 +1,12 @@
 // What the server saves, and the rules that it follows. Rows are held in memory, and each change is
 // synced to a log on disk before the reply is sent.
-import unicode
 import server/members
 import server/saved_state
 import server/store
 import ../share/model { SystemDetails, TaskDetails }
 import ../share/patient_details { is_fit_to_save }
 import ../share/wording { Name }
+import ./names { key_of }
 import ./roles { Role }
 
 // A form shows the message that follows each `where`.
@@ -15,12 +15,12 @@ pub type UserName = Text
 
 pub data SavedSystem { details: SystemDetails, is_example: Bool = false }
 
+// No index of names is unique, since an earlier release saved some that now count as the same.
+// `State.rules` stops any more.
 pub data SystemIndexes { name: store.Index<Text> }
 
 pub SystemIndexes is store.Indexes<Text, SavedSystem> {
-  fn add_keys(edit self, _id: Text, system: SavedSystem) {
-    @name.add_unique(unicode.name_key(system.details.name))
-  }
+  fn add_keys(edit self, _id: Text, system: SavedSystem) { @name.add(key_of(system.details.name)) }
 }
 
 pub data DepartmentDetails { name: Name, editors: List<Text> = [] }  // Editors go by user id.
@@ -29,7 +29,7 @@ pub data DepartmentIndexes { name: store.Index<Text> }
 
 pub DepartmentIndexes is store.Indexes<Text, SavedDepartment> {
   fn add_keys(edit self, _id: Text, department: SavedDepartment) {
-    @name.add_unique(unicode.name_key(department.details.name))
+    @name.add(key_of(department.details.name))
   }
 }
 
@@ -39,14 +39,12 @@ pub data Checked { user_id: Text, at: Moment }
 pub data SavedTask { department_id: Text, details: TaskDetails, checked: Checked? }
 pub data TaskIndexes { department: store.Index<Text>, title: store.Index<(Text, Text)> }
 
-pub fn SavedTask.title_key(self) -> (Text, Text) {
-  (@department_id, unicode.name_key(@details.title))
-}
+pub fn SavedTask.title_key(self) -> (Text, Text) { (@department_id, key_of(@details.title)) }
 
 pub TaskIndexes is store.Indexes<Text, SavedTask> {
   fn add_keys(edit self, _id: Text, task: SavedTask) {
     @department.add(task.department_id)
-    @title.add_unique(task.title_key())
+    @title.add(task.title_key())
   }
 }
 
@@ -156,6 +154,25 @@ pub State is saved_state.Stored {
       )
     kept_is_screened = tx.keeps_rule("new text is screened for patient details", is_screened)
     proved require kept_is_screened
+
+    // Nor is this, for the same reason.
+    has_no_twin = systems.all_new_values(
+      before.systems,
+      it => it.details.name,
+      name => systems.count_by(it => it.name, key_of(name)) == 1,
+    )
+      and departments.all_new_values(
+        before.departments,
+        it => it.details.name,
+        name => departments.count_by(it => it.name, key_of(name)) == 1,
+      )
+      and tasks.all_new_values(
+        before.tasks,
+        it => (it.department_id, it.details.title),
+        ((department_id, title)) => tasks.count_by(it => it.title, (department_id, key_of(title)))
+          == 1,
+      )
+    tx.guard_rule("a new name isn't the same as another", has_no_twin)
   }
 
   // These hold for all the rows, so a new release also tests them on the rows that it starts with.

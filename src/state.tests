@@ -181,3 +181,16 @@ test "a binder that was saved with such text can still be changed, and the text 
   expect broken_rule(saved, "tom", :technician, current => current.systems.remove("lifts")) is none
   expect broken_rule(saved, "eve", :reader, current => current.tasks.remove("bed")) is none
 }
+
+test "no system, department or task of a department is given a name that another has" {
+  twin = SavedTask { ..task("wards", checked_by("eve")), details: task_details("Move  a bed") }
+  broken = broken_rule(sample_state(), "eve", :admin, current => match each(0..5) {
+    0 => current.systems.put("new", system("Power"))
+    1 => current.systems.put("lifts", system("Po\u{200b}wer"))
+    2 => current.departments.put("new", department("WARDS", []))
+    3 => current.departments.put("labs", department("Wards\u{a0}", []))
+    else => current.tasks.put("new", twin)
+  })
+
+  expect broken == "a new name isn't the same as another"
+}

@@ -1,10 +1,10 @@
 // What technical staff do: record the hospital's systems, and what each relies on.
 import calls { Edit, Seen }
-import unicode
 import server/backend { Tx }
 import ../share/model { System, SystemDetails }
 import ../share/wording { patient_warning }
 import ./access
+import ./names { key_of }
 import ./state { SavedSystem, State }
 
 export mutation add(edit db: State, edit tx: Tx, details: SystemDetails) -> Text {
@@ -77,8 +77,8 @@ export mutation remove(edit db: State, edit tx: Tx, seen: Seen<System>) {
 
 fn check_details(db: State, id: Str, details: SystemDetails) {
   if not details.is_fit_to_save() { fail calls.invalid(patient_warning) }
-  namesake = db.systems.find(it => it.name, unicode.name_key(details.name))
-  if namesake is some((other_id, _)) and other_id != id {
+  namesakes = db.systems.all_with_key(it => it.name, key_of(details.name)).keys()
+  if db.systems.get(id)?.details.name != details.name and namesakes.any(it => it != id) {
     fail calls.invalid("There's already a system with that name.", field: "name")
   }
 

@@ -1,15 +1,19 @@
 // No new name can be mistaken for another by its case, its spaces or what can't be seen.
-import calls { Edit }
+import calls { Edit, Seen }
 import random
 import unicode
+import server/saved_state
 import server/scenarios { TestClient }
 import ../share/model { SystemDetails }
 import ../share/wording { Name, Title }
+import ./binder
 import ./departments { DepartmentDetails, add_department, department_named }
 import ./example { with_example }
 import ./main { play }
 import ./people { invited }
-import ./routine_tasks { as_written }
+import ./roles { Role }
+import ./routine_tasks { as_written, task_details }
+import ./state { SavedDepartment, SavedSystem, SavedTask, State }
 import ./systems { add_system, system_details, system_named }
 
 with scenarios
@@ -108,4 +112,54 @@ test "however a name is respelled, only its own row may have it, and any other n
       expect give_name(admin, kind, none, "", unlike) succeeds
     }
   })
+}
+
+// A scene's server can't be made to save twins any more, so this is the state that it would open.
+pub fn saved_with_twins() -> State {
+  var db = State {}
+  for (id, gap) in [("first", " "), ("second", "  ")] {
+    db.systems.insert(id, SavedSystem { details: system_details(Name("Desk{gap}phones")) })
+    details = DepartmentDetails { name: Name("Main{gap}theatres"), editors: ["ada"] }
+    db.departments.insert(id, SavedDepartment { details })
+    task = task_details(Title("Reach{gap}a porter"))
+    db.tasks.insert(id, SavedTask { department_id: "first", details: task, checked: none })
+  }
+
+  db
+}
+
+// Makes a change to those as an admin would, and fails if the mutation or a rule refuses it.
+fn change_twins<E>(change: fn(edit State, edit saved_state.Tx) fails E) fails E {
+  var db = saved_with_twins(), tx = saved_state.fake_tx("ada", Moment.epoch(), Role.admin.rank())
+  change(edit db, edit tx)
+  saved_state.run_rules(saved_with_twins(), db, edit tx)
+  expect tx.broken_rule is none
+}
+
+test "twins that are already saved are both listed, block nothing, and can be renamed or removed" {
+  listed = binder.saved_in(saved_with_twins())
+  expect (listed.systems.size, listed.departments.size, listed.tasks.size) == (2, 2, 2)
+
+  twin = listed.systems[each(0, 1)]
+  task = as_written(saved_with_twins().tasks.get(twin.id)?.details.title else panic("no task"))
+  noted = SystemDetails { ..twin.details, note: "On every desk." }
+  expect change_twins((edit db, edit tx) => match each(0..6) {
+    0 => _ = systems.add(edit db, edit tx, system_details("Nurse call"))
+    1 => _ = systems.update(edit db, edit tx, twin.id, Edit.of(twin.details, noted))
+    2 => _ = systems.update(
+      edit db,
+      edit tx,
+      twin.id,
+      Edit.of(twin.details, system_details("Ward phones")),
+    )
+    3 => systems.remove(edit db, edit tx, Seen.of(twin))
+    4 => _ = routine_tasks.update(edit db, edit tx, twin.id, Edit.of(task, task))
+    else => departments.remove_editor(edit db, "ada")
+  }) succeeds
+
+  // Respelling one would make a new name that's the same as the other's.
+  respelled = Edit.of(twin.details, system_details("DESK PHONES"))
+  expect change_twins((edit db, edit tx) => {
+    _ = systems.update(edit db, edit tx, twin.id, respelled)
+  }) fails calls.CallError(e) and e.field == "name"
 }
