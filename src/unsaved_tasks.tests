@@ -202,3 +202,24 @@ test "of two tabs' unsaved tasks, one may be back and the other lost, but a wait
       and tab.is_visible("Remove: Wi-Fi") == not is_lost
   })
 }
+
+test "a lost pick names its choice as the form numbers it, however often she had come and gone" {
+  reloads = each(0..3)
+  play(() => {
+    admin = with_example()
+    tab = edit_porter_task(admin)
+    press(tab, "Remove choice 1")
+    pick_for(tab, 2, "Wi-Fi")
+    for _ in 0..reloads {
+      tab.reload()
+      wait(2s)
+    }
+
+    tab.close()
+    save_porter_task(admin, (edit task) => task.workarounds[2].steps = "Use channel 4.")
+    again = edit_porter_task(admin)
+    wait(2s)
+    expect lost(again).contains("Wi-Fi picked for choice 3, “Radio the porters' lodge”")
+    expect lost(again).contains("“Book on a ward smartphone” removed")
+  })
+}

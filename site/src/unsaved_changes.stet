@@ -59,7 +59,10 @@ fn changes(systems: [System], saved: TaskDetails, draft: Draft<WrittenTask>) -> 
   if draft.title.text().is_blank() { lines.push("The task's name cleared.") }
   for at, row in draft.workarounds {
     was: read Workaround? = saved.workarounds.first_where(it => it.id == row.id.text())
-    choice = "{at + 1}, “{row.title.text()}”"
+
+    // The form that lists this has the saved order, so a choice goes by its number there.
+    place = saved.workarounds.find_where(it => it.id == row.id.text()) else at
+    choice = "{place + 1}, “{row.title.text()}”"
     if was is none { lines.push("Choice {choice}, added.") }
     lines.append(changes_to_choice(systems, was, row).map(change => "{change} choice {choice}."))
   }
