@@ -1,4 +1,5 @@
 # Reviews
+Each review describes the program as it was then. Bugs 1 to 4 have since been fixed, and so have the open binder that never gave its age and the tab that had slept.
 
 ## 2027-01-09, at 3e0ff05
 This found two bugs. Each begins with the example freshly loaded, and was seen on the built server in real Chromium.
