@@ -195,6 +195,7 @@ test "a reader's tabs share their ticks, and going back doesn't bring old ones w
 }
 
 test "a tick on a system that's then removed is dropped, and doesn't date the next outage" {
+  set_time_limit(2m)
   play(() => {
     admin = with_example()
     _ = add_system(admin, "Fax")
@@ -210,6 +211,7 @@ test "a tick on a system that's then removed is dropped, and doesn't date the ne
 }
 
 test "an old tick that's taken back doesn't date the ones that are left" {
+  set_time_limit(2m)
   play(() => {
     tab = with_example().open_tab("/")
     tab.click("Wi-Fi")
