@@ -6,13 +6,13 @@ import ../share/example_removal { Removal }
 import ../share/model { SystemDetails }
 import ../share/wording { Name, Title }
 import ../share/written_task { WrittenTask }
-import ./account { joined, signed_in }
 import ./departments { add_department, set_editors }
+import ./example
 import ./main { play }
-import ./people { SeenRole, invited }
+import ./people { SeenRole }
 import ./routine_tasks { SeenTask, task_details }
 import ./systems { system_details }
-import ./example
+import ./helpers/accounts { invited, signed_in }
 
 // Everyone shares one binder, so this is about roles. It finds each export by itself, and fails if
 // someone can use one that isn't listed for them below.
@@ -66,7 +66,7 @@ const not_for_technicians = "{not_for_readers} /_calls/systems/*"
 
 // This is called for each of two users, on one server.
 fn set_up_users(name: Str) -> Customer {
-  (reader, signed_out, admin) = (joined(name), joined("old-{name}"), signed_in("admin"))
+  (reader, signed_out, admin) = (invited(name).0, invited("old-{name}").0, signed_in("admin"))
   expect signed_out.post("/_calls/sign_out", "").status() == 204
   (leaver, leaver_id) = invited("left-{name}", :admin)
   admin.send(Server.people.set_disabled(leaver_id, true))

@@ -3,15 +3,15 @@ import server/scenarios { anonymous }
 import ../share/model { TaskDetails, Workaround, Workarounds }
 import ../share/wording { Name, Title }
 import ../share/written_task { WrittenTask }
-import ./account { joined, signed_in }
 import ./departments { add_department, editor_of }
 import ./main { play }
 import ./routine_tasks { as_written }
 import ./systems { add_system }
+import ./helpers/accounts { invited, signed_in }
 
 test "a new binder is empty, and nobody reads it without signing in" with scenarios, test_tabs {
   play(() => {
-    expect joined("ann").open_tab("/systems").is_visible("No systems have been recorded yet.")
+    expect invited("ann").0.open_tab("/systems").is_visible("No systems have been recorded yet.")
     expect anonymous().send(Server.binder.contents()) fails e and e.kind is :signed_out
   })
 }

@@ -5,11 +5,11 @@ import test_tabs { BrowserTab, css, open_tab }
 import server/scenarios { becomes_true, move_clock, wait }
 import ../share/model { SystemDetails }
 import ../share/wording { Name }
-import ./account { sign_in_by_form, signed_in }
+import ./account { sign_in_by_form }
 import ./example { with_example }
 import ./main { play }
-import ./people { invited }
 import ./systems { add_system, system_named }
+import ./helpers/accounts { invited, signed_in }
 
 with scenarios, test_tabs
 

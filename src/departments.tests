@@ -2,12 +2,13 @@ import calls { Edit, Seen }
 import server/saved_state
 import server/scenarios { TestClient }
 import ../share/wording { Name }
-import ./account { signed_in }
+import ./account
 import ./binder
 import ./main { play }
-import ./people { invited }
+import ./people
 import ./routine_tasks { as_written }
 import ./twin_names { saved_with_twins }
+import ./helpers/accounts { invited, signed_in }
 
 with scenarios
 

@@ -1,11 +1,10 @@
 import test_tabs { css }
 import server/scenarios { becomes_true, wait }
-import ./account { signed_in }
 import ./departments { editor_of }
 import ./example { with_example }
 import ./main { play }
-import ./people { invited }
 import ./task_forms { pick }
+import ./helpers/accounts { invited, signed_in }
 
 with scenarios, test_tabs
 

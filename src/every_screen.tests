@@ -7,11 +7,11 @@ import server/scenarios { TestClient }
 import ../share/model { TaskDetails, Workaround, WorkaroundId, Workarounds }
 import ../share/wording { Name, Steps, Title }
 import ../share/written_task { WrittenTask }
-import ./account { signed_in }
 import ./departments { editor_of }
 import ./main { play }
-import ./systems { add_system, system_details }
 import ./routine_tasks
+import ./systems { add_system, system_details }
+import ./helpers/accounts { signed_in }
 
 with scenarios, test_tabs
 

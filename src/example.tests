@@ -1,10 +1,10 @@
 import server/scenarios { TestClient }
-import ./account { signed_in }
+import ./account
 import ./binder
 import ./departments { add_department }
 import ./main { play }
-import ./people { invited }
 import ./systems { add_system }
+import ./helpers/accounts { invited, signed_in }
 
 with scenarios
 

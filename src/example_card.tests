@@ -11,12 +11,12 @@ import ./example { with_example }
 import ./keeping_a_copy { signed_in_tab }
 import ./main { play }
 import ./opening_the_copy { counts, notice, reader_tab, reload_offline }
-import ./people { invited }
 import ./removing_the_example {
   add_editor, contents_for, remove_departments, save_unchanged, sizes, still_correct,
 }
 import ./routine_tasks { all_tasks, as_seen, task_named }
 import ./systems { add_system, system_named }
+import ./helpers/accounts { invited }
 
 with scenarios, test_tabs
 

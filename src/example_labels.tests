@@ -1,17 +1,17 @@
 // The example's systems are labeled until technical staff or an admin save them.
 import calls { Edit, Seen }
 import random
-import test_tabs { BrowserTab, css }
-import server/scenarios { TestClient, kill, start, wait }
+import test_tabs { css }
+import server/scenarios { TestClient, kill, start }
 import ../share/model { SystemDetails }
 import ../share/wording { Name }
 import ./departments { editor_of }
 import ./example { with_example }
 import ./main { play }
-import ./people { invited }
 import ./routine_tasks { as_seen, as_written, task_named }
 import ./systems { add_system, system_named }
 import ./task_forms { pick }
+import ./helpers/accounts { invited }
 
 with scenarios, test_tabs
 

@@ -9,10 +9,10 @@ import ./binder_screen { offered }
 import ./departments { department_named, set_editors }
 import ./example { with_example }
 import ./main { play }
-import ./people { invited }
 import ./routine_tasks { all_tasks }
 import ./systems { system_named }
 import ./task_forms { pick }
+import ./helpers/accounts { invited }
 
 with scenarios, test_tabs
 

@@ -1,13 +1,13 @@
 // What a browser stores while it's connected.
 import json { Json }
 import test_tabs { BrowserTab, css, open_tab }
-import server/scenarios { TestClient, becomes_true, move_clock, wait }
+import server/scenarios { TestClient, becomes_true, wait }
 import ../share/model { Binder }
 import ./account { sign_in_by_form }
+import ./binder
 import ./example { with_example }
 import ./main { play }
 import ./systems { add_system }
-import ./binder
 
 with scenarios, test_tabs
 

@@ -1,11 +1,12 @@
 // A session's ending never by itself loses a reader's ticks.
 import test_tabs { BrowserTab, css, open_tab }
 import server/scenarios { anonymous, becomes_true, checkpoint, move_clock, wait }
-import ./account { mailed_code, sign_in_by_form, signed_in }
+import ./account { sign_in_by_form }
 import ./example { with_example }
 import ./main { play }
-import ./people { invited }
+import ./people
 import ./reset
+import ./helpers/accounts { invited, mailed_code, sign_in_on_20_browsers, signed_in }
 
 with scenarios, test_tabs
 
@@ -19,10 +20,6 @@ fn tick_as_rae() -> (BrowserTab, Text) {
 }
 
 fn counts(tab: BrowserTab) -> List<Text> { tab.texts(css(".counts strong")) }
-
-fn sign_in_on_20_browsers(name: Str) {
-  for _ in 0..20 { _ = signed_in(name) }
-}
 
 fn sign_out(tab: BrowserTab) {
   tab.click("Account")

@@ -1,6 +1,6 @@
 // A binder that's open as its server goes never looks newer than it is.
 import test_server
-import test_tabs { BrowserTab, css }
+import test_tabs { css }
 import server/scenarios { becomes_true, kill, move_clock, start, wait }
 import ./example { with_example }
 import ./keep_mine { edit_porter_task, pick_for, porter_task, press }

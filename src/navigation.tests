@@ -1,10 +1,11 @@
 import calls { Seen }
 import test_tabs { css, open_tab }
 import server/scenarios { becomes_true, wait }
-import ./account { sign_in_by_form, signed_in }
+import ./account { sign_in_by_form }
 import ./example { with_example }
 import ./main { play }
-import ./people { SeenRole, invited }
+import ./people { SeenRole }
+import ./helpers/accounts { invited, sign_in_on_20_browsers, signed_in }
 
 with scenarios, test_tabs
 
@@ -68,7 +69,7 @@ test "People keeps an open dialog through an ended session, and closes to someon
     tab = ann.open_tab("/people")
     tab.click("Invite someone")
     tab.type("Their name", "Zed")
-    for _ in 0..20 { _ = signed_in("ann") }
+    sign_in_on_20_browsers("ann")
     expect becomes_true(1m, () => tab.is_visible("Your session has ended."))
     sign_in_by_form(tab, "ann", "a-password")
     expect tab.value("Their name") == "Zed"

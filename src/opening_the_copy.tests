@@ -8,9 +8,9 @@ import ./binder_screen { offered }
 import ./example { with_example }
 import ./keeping_a_copy { signed_in_tab }
 import ./main { play }
-import ./people { invited }
 import ./routine_tasks { all_tasks, task_named }
 import ./systems { system_named }
+import ./helpers/accounts { invited }
 
 with scenarios, test_tabs
 

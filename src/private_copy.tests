@@ -1,12 +1,13 @@
 // Nobody is shown another account's copy or ticks, or a copy after signing out.
 import test_tabs { BrowserTab, css }
 import server/scenarios { becomes_true, kill, wait }
-import ./account { sign_in_by_form, signed_in }
+import ./account { sign_in_by_form }
 import ./example { with_example }
 import ./keeping_a_copy { signed_in_tab }
 import ./main { play }
 import ./opening_the_copy { counts, notice, opened, reader_tab, reload_offline }
-import ./people { invited }
+import ./people
+import ./helpers/accounts { invited, sign_in_on_20_browsers }
 
 with scenarios, test_tabs
 
@@ -103,7 +104,7 @@ fn end_sams_session(is_open: Bool) -> BrowserTab {
   first = reader_tab("sam")
   first.click("Hospital network")
   if not is_open { first.close() }
-  for _ in 0..20 { _ = signed_in("sam") }
+  sign_in_on_20_browsers("sam")
   if not is_open { return opened("sam", "/") }
   expect becomes_true(1m, () => first.is_visible("Your session has ended."))
   first

@@ -1,11 +1,12 @@
 // One reader's ticks never affect what anyone else sees.
 import test_tabs { BrowserTab, css, open_tab }
 import server/scenarios { becomes_true, move_clock, stored_rows, wait }
-import ./account { sign_in_by_form, signed_in }
+import ./account { sign_in_by_form }
 import ./example { with_example }
 import ./main { play }
-import ./people { invited }
+import ./people
 import ./systems { add_system }
+import ./helpers/accounts { invited, signed_in }
 
 with scenarios, test_tabs
 

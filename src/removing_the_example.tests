@@ -4,14 +4,13 @@ import tasks
 import server/scenarios { TestClient, anonymous, kill, start }
 import ../share/example_removal { Removal }
 import ../share/model { Binder }
-import ./account { signed_in }
 import ./binder
 import ./departments { department_named, set_editors }
 import ./example { with_example }
 import ./main { play }
-import ./people { invited }
 import ./routine_tasks { as_seen, as_written, task_named }
 import ./systems { add_system, system_named }
+import ./helpers/accounts { invited, signed_in }
 
 with scenarios
 

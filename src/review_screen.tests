@@ -3,11 +3,10 @@ import calls { Edit }
 import test_tabs { css }
 import server/scenarios { becomes_true }
 import ../share/model { SystemDetails }
-import ./account { signed_in }
 import ./example { with_example }
 import ./main { play }
-import ./people { invited }
 import ./systems { system_named }
+import ./helpers/accounts { invited, signed_in }
 
 with scenarios, test_tabs
 

@@ -3,12 +3,11 @@ import tasks
 import server/scenarios { TestClient, kill, start, wait }
 import ../share/model { Task, Workaround }
 import ../share/wording { Title }
-import ./account { signed_in }
 import ./binder
 import ./departments { department_named, editor_of, set_editors }
 import ./main { play }
-import ./people { invited }
 import ./systems { add_system, system_named }
+import ./helpers/accounts { invited, signed_in }
 
 with scenarios
 

@@ -3,14 +3,13 @@ import calls { Edit }
 import random
 import test_tabs { BrowserTab, css }
 import server/scenarios { TestClient, wait }
-import ./account { signed_in }
 import ./departments { editor_of }
 import ./example { with_example }
 import ./main { play }
-import ./people { invited }
 import ./routine_tasks { all_tasks, as_written }
 import ./systems { add_system }
 import ./task_forms { pick }
+import ./helpers/accounts { invited, signed_in }
 
 with scenarios, test_tabs
 

@@ -1,12 +1,11 @@
 // The list of systems, and each system's own screen.
 import test_tabs { BrowserTab, css }
 import server/scenarios { wait }
-import ./account { signed_in }
 import ./example { with_example }
 import ./main { play }
-import ./people { invited }
 import ./systems { add_system }
 import ./task_forms { pick }
+import ./helpers/accounts { invited, signed_in }
 
 with scenarios, test_tabs
 

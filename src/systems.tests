@@ -2,11 +2,10 @@ import calls { Edit, Seen }
 import tasks
 import server/scenarios { TestClient }
 import ../share/wording { Name }
-import ./account { signed_in }
 import ./binder
 import ./departments { DepartmentDetails }
 import ./main { play }
-import ./people { invited }
+import ./helpers/accounts { invited, signed_in }
 
 with scenarios
 

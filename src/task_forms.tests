@@ -2,15 +2,15 @@
 import calls { Edit, Seen }
 import test_tabs { BrowserTab, css, open_tab }
 import server/scenarios { wait }
-import ./account { sign_in_by_form, signed_in }
+import ./account { sign_in_by_form }
 import ./binder_screen { offered }
 import ./departments { department_named, editor_of, set_editors }
 import ./example { with_example }
 import ./main { play }
-import ./people { invited }
 import ./routine_tasks { all_tasks, as_written, task_named }
 import ./systems { add_system, system_named }
 import ./task_screens { open_task }
+import ./helpers/accounts { invited, sign_in_on_20_browsers }
 
 with scenarios, test_tabs
 
@@ -121,7 +121,7 @@ test "an unsaved task waits for its editor, and the next editor at that computer
     if signs_out {
       for button in ["Account", "Sign out"] { tab.click(button) }
     } else {
-      for _ in 0..20 { _ = signed_in("eve") }
+      sign_in_on_20_browsers("eve")
       tab.reload()
     }
 

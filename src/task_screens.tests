@@ -2,12 +2,12 @@
 import calls { Edit }
 import test_tabs { BrowserTab, css }
 import server/scenarios { TestClient, becomes_true, kill, start, wait }
-import ./account { signed_in }
 import ../share/written_task { WrittenTask }
 import ./departments { editor_of }
 import ./example { with_example }
 import ./main { play }
 import ./routine_tasks { all_tasks, as_written, task_named }
+import ./helpers/accounts { signed_in }
 
 with scenarios, test_tabs
 

@@ -10,11 +10,11 @@ import ./binder
 import ./departments { DepartmentDetails, add_department, department_named }
 import ./example { with_example }
 import ./main { play }
-import ./people { invited }
 import ./roles { Role }
 import ./routine_tasks { as_written, task_details }
 import ./state { SavedDepartment, SavedSystem, SavedTask, State }
 import ./systems { add_system, system_details, system_named }
+import ./helpers/accounts { invited }
 
 with scenarios
 

@@ -1,10 +1,10 @@
 // An editor who comes back to an unsaved task has all of it, or is told what's missing.
-import test_tabs { BrowserTab, css }
+import test_tabs { BrowserTab }
 import server/scenarios { kill, start, wait }
 import ../share/written_task { WrittenTask }
 import ./example { with_example }
 import ./keep_mine {
-  Change, make, make_as_bo, save_keeping_mine, edit_porter_task, pick_for, porter_task, press,
+  Change, edit_porter_task, make, make_as_bo, pick_for, porter_task, press, save_keeping_mine,
   save_porter_task, two_editors,
 }
 import ./main { play }

@@ -2,8 +2,8 @@
 // tab, so here another browser's copy is stored under it, and test/no_server.py freezes a real one.
 import calls { Edit }
 import test_server
-import test_tabs { BrowserTab, css, open_tab }
-import server/scenarios { TestClient, becomes_true, start, wait }
+import test_tabs { open_tab }
+import server/scenarios { TestClient, becomes_true, wait }
 import ../share/model { SystemDetails }
 import ./account { sign_in_by_form }
 import ./binder_screen { offered }
