@@ -6,13 +6,13 @@ import ../share/example_removal { Removal }
 import ../share/model { SystemDetails }
 import ../share/wording { Name, Title }
 import ../share/written_task { WrittenTask }
-import ./departments { add_department, set_editors }
 import ./example
 import ./main { play }
 import ./people { SeenRole }
-import ./routine_tasks { SeenTask, task_details }
-import ./systems { system_details }
+import ./routine_tasks { SeenTask }
+import ./systems
 import ./helpers/accounts { invited, signed_in }
+import ./helpers/contents { add_department, set_editors, system_details, task_details }
 
 // Everyone shares one binder, so this is about roles. It finds each export by itself, and fails if
 // someone can use one that isn't listed for them below.

@@ -3,11 +3,10 @@ import server/scenarios { anonymous }
 import ../share/model { TaskDetails, Workaround, Workarounds }
 import ../share/wording { Name, Title }
 import ../share/written_task { WrittenTask }
-import ./departments { add_department, editor_of }
 import ./main { play }
-import ./routine_tasks { as_written }
-import ./systems { add_system }
+import ./routine_tasks
 import ./helpers/accounts { invited, signed_in }
+import ./helpers/contents { add_department, add_system, as_written, contents_for, editor_of }
 
 test "a new binder is empty, and nobody reads it without signing in" with scenarios, test_tabs {
   play(() => {
@@ -35,7 +34,7 @@ test "the binder is in order of name, whatever the case, and workarounds keep th
 
     _ = eve.send(Server.routine_tasks.add(wards, as_written("move a bed")))
 
-    contents = eve.send(Server.binder.contents())
+    contents = contents_for(eve)
     expect contents.systems.map(it => Text(it.details.name)) == ["Fax", "lifts", "Power"]
     expect contents.systems[0].details.relies_on == [power, lifts]
     expect contents.departments.map(it => it.name) == ["Labs", "wards", "X-ray"]
@@ -51,7 +50,7 @@ test "a name with the longest key isn't left out of the binder" with scenarios {
     (eve, department) = editor_of(name, "eve")
     _ = add_system(signed_in("admin"), name)
     _ = eve.send(Server.routine_tasks.add(department, as_written(title)))
-    contents = eve.send(Server.binder.contents())
+    contents = contents_for(eve)
     expect (contents.systems.size, contents.departments.size, contents.tasks.size) == (1, 1, 1)
   })
 }

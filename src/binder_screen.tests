@@ -1,15 +1,14 @@
 // The reader's screen, with the example hospital. The answers here were worked out by hand.
-import calls { Edit, Seen }
+import calls { Seen }
 import random
 import test_tabs { BrowserTab, css, open_tab }
 import server/scenarios { becomes_true, move_clock, wait }
-import ../share/model { SystemDetails }
 import ../share/wording { Name }
 import ./account { sign_in_by_form }
-import ./example { with_example }
 import ./main { play }
-import ./systems { add_system, system_named }
+import ./systems
 import ./helpers/accounts { invited, signed_in }
+import ./helpers/contents { add_system, save_system, system_named, with_example }
 
 with scenarios, test_tabs
 
@@ -159,9 +158,7 @@ test "a link that's recorded during an outage takes a workaround off a reader's 
   play(() => {
     (admin, tab) = (with_example(), readers_tab("rae"))
     tab.click("Hospital network")
-    radios = system_named(admin, "Two-way radios")
-    over_wifi = SystemDetails { ..radios.details, relies_on: ["wifi"] }
-    _ = admin.send(Server.systems.update(radios.id, Edit.of(radios.details, over_wifi)))
+    save_system(admin, "Two-way radios", it => it.relies_on = ["wifi"])
     expect becomes_true(2s, () => offered(tab, "Reach a porter") == "Send a runner to the lodge")
   })
 }

@@ -1,44 +1,24 @@
 import calls { Edit, Seen }
 import server/saved_state
-import server/scenarios { TestClient }
-import ../share/wording { Name }
+import server/scenarios
 import ./account
-import ./binder
 import ./main { play }
 import ./people
-import ./routine_tasks { as_written }
+import ./routine_tasks
 import ./twin_names { saved_with_twins }
 import ./helpers/accounts { invited, signed_in }
+import ./helpers/contents {
+  add_department, as_written, contents_for, department_named, editor_of, set_editors,
+}
 
 with scenarios
-
-pub fn add_department(name: Name, editors: List<Text> = []) -> Text {
-  signed_in("admin").send(Server.departments.add(DepartmentDetails { name, editors }))
-}
-
-// Returns someone who edits a new department, and its id.
-pub fn editor_of(department: Name, name: Str) -> (TestClient, Text) {
-  (editor, editor_id) = invited(name)
-  (editor, add_department(department, [editor_id]))
-}
-
-pub fn department_named(name: Str) -> ManagedDepartment {
-  all = signed_in("admin").send(Server.departments.list())
-  all.first_where(it => it.details.name == name) else panic("no such department")
-}
-
-pub fn set_editors(department: Str, editors: List<Text>) {
-  seen = department_named(department)
-  change = Edit.of(seen.details, DepartmentDetails { ..seen.details, editors })
-  _ = signed_in("admin").send(Server.departments.update(seen.id, change))
-}
 
 test "an admin chooses a department's editors, and everyone can see who they are" {
   play(() => {
     ((eve, pharmacy), (rae, rae_id)) = (editor_of("Pharmacy", "eve"), invited("rae"))
     expect eve.send(Server.account.me()).edits == [pharmacy]
     expect rae.send(Server.account.me()).edits.is_empty()
-    expect rae.send(Server.binder.contents()).departments[0].editor_names == ["eve"]
+    expect contents_for(rae).departments[0].editor_names == ["eve"]
 
     set_editors("Pharmacy", [rae_id])
     expect eve.send(Server.account.me()).edits.is_empty()
@@ -105,7 +85,7 @@ test "someone who has left is no longer named as an editor, and their department
     (admin, (eve, wards)) = (signed_in("admin"), editor_of("Wards", "eve"))
     _ = eve.send(Server.routine_tasks.add(wards, as_written("Order linen")))
     admin.send(Server.people.set_disabled(department_named("Wards").details.editors[0], true))
-    contents = admin.send(Server.binder.contents())
+    contents = contents_for(admin)
     expect contents.departments[0].editor_names.is_empty() and contents.tasks.size == 1
   })
 }

@@ -7,11 +7,11 @@ import server/scenarios { TestClient }
 import ../share/model { TaskDetails, Workaround, WorkaroundId, Workarounds }
 import ../share/wording { Name, Steps, Title }
 import ../share/written_task { WrittenTask }
-import ./departments { editor_of }
 import ./main { play }
 import ./routine_tasks
-import ./systems { add_system, system_details }
+import ./systems
 import ./helpers/accounts { signed_in }
+import ./helpers/contents { add_system, editor_of, system_details }
 
 with scenarios, test_tabs
 

@@ -1,26 +1,17 @@
-import server/scenarios { TestClient }
+import server/scenarios
 import ./account
-import ./binder
-import ./departments { add_department }
 import ./main { play }
-import ./systems { add_system }
 import ./helpers/accounts { invited, signed_in }
+import ./helpers/contents { add_department, add_system, contents_for, with_example }
 
 with scenarios
-
-// Loads the example, and returns the admin, who then edits all of its departments.
-pub fn with_example() -> TestClient {
-  admin = signed_in("admin")
-  admin.send(Server.example.load())
-  admin
-}
 
 test "an admin loads the example, which nobody has vouched for" {
   play(() => {
     expect invited("tom", :technician).0.send(Server.example.load()) fails e
       and e.kind is :forbidden
     admin = with_example()
-    contents = admin.send(Server.binder.contents())
+    contents = contents_for(admin)
     expect (contents.systems.size, contents.departments.size, contents.tasks.size) == (20, 5, 10)
     expect contents.tasks.all(task => task.checked is none)
     expect admin.send(Server.account.me()).edits.size == 5

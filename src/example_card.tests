@@ -6,17 +6,15 @@ import ../share/model { TaskDetails, Workaround }
 import ../share/written_task { WrittenTask }
 import ./account { sign_in_by_form }
 import ./binder_screen { offered }
-import ./departments { department_named }
-import ./example { with_example }
 import ./keeping_a_copy { signed_in_tab }
 import ./main { play }
 import ./opening_the_copy { counts, notice, reader_tab, reload_offline }
-import ./removing_the_example {
-  add_editor, contents_for, remove_departments, save_unchanged, sizes, still_correct,
-}
-import ./routine_tasks { all_tasks, as_seen, task_named }
-import ./systems { add_system, system_named }
+import ./routine_tasks
 import ./helpers/accounts { invited }
+import ./helpers/contents {
+  add_editor, add_system, all_tasks, as_seen, contents_for, department_named, remove_departments,
+  save_system, sizes, still_correct, system_named, task_named, with_example,
+}
 
 with scenarios, test_tabs
 
@@ -70,7 +68,7 @@ test "an admin cancels, and then removes all of the example but its departments"
 test "a system and a task that have been saved stay as they were" {
   play(() => {
     (ada, (tom, _)) = (with_example(), invited("tom", :technician))
-    save_unchanged(tom, "Two-way radios")
+    save_system(tom, "Two-way radios", _ => {})
     was = task_named(ada, "Reach a porter")
     runner = TaskDetails { ..was.details, workarounds: [was.details.workarounds[3]] }
     change = Edit.of(WrittenTask(was.details), WrittenTask(runner))
@@ -118,7 +116,10 @@ test "the last task and the last system go, and the other systems keep their lin
     }
 
     others = contents_for(ada).systems.map(it => it.details).filter(it => it.name != "Elevators")
-    for it in others { save_unchanged(tom, it.name) }
+    for it in others {
+      save_system(tom, it.name, _ => {})
+    }
+
     _ = remove_by_button(ada, "1 task and 1 system")
     expect contents_for(ada).systems.map(it => it.details) == others and sizes(ada) == (0, 19)
   })
@@ -175,7 +176,9 @@ test "the button is there until the last task and the last system have been save
       if is_tasks {
         for it in contents.tasks { still_correct(ada, it.details.title) }
       } else {
-        for it in contents.systems { save_unchanged(tom, it.details.name) }
+        for it in contents.systems {
+          save_system(tom, it.details.name, _ => {})
+        }
       }
     }
 

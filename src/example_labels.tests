@@ -3,15 +3,16 @@ import calls { Edit, Seen }
 import random
 import test_tabs { css }
 import server/scenarios { TestClient, kill, start }
-import ../share/model { SystemDetails }
 import ../share/wording { Name }
-import ./departments { editor_of }
-import ./example { with_example }
 import ./main { play }
-import ./routine_tasks { as_seen, as_written, task_named }
-import ./systems { add_system, system_named }
+import ./routine_tasks
+import ./systems
 import ./task_forms { pick }
 import ./helpers/accounts { invited }
+import ./helpers/contents {
+  add_system, as_seen, as_written, editor_of, save_system, still_correct, system_named, task_named,
+  with_example,
+}
 
 with scenarios, test_tabs
 
@@ -61,7 +62,7 @@ test "an example system can be removed, unless someone has saved it as real sinc
     admin.send(Server.routine_tasks.remove(as_seen(task_named(admin, "Move a bed between floors"))))
     (seen, is_saved) = (system_named(admin, "Elevators"), each(false, true))
     if is_saved {
-      _ = admin.send(Server.systems.update(seen.id, Edit.of(seen.details, seen.details)))
+      save_system(admin, "Elevators", _ => {})
     }
 
     reply = admin.post_call(Server.systems.remove(Seen.of(seen)))
@@ -107,31 +108,22 @@ test "wherever a system is shown, it's labeled exactly if the example loaded it 
     var is_example = Map.of(names, name => (Text(name), true))
     for step in Step.all {
       name = names[rng.below(names.size)]
-      (system, saver) = (system_named(eve, name), if rng.below(2) == 0 { tom } else { admin })
-      (id, details) = (system.id, system.details)
+      (id, saver) = (system_named(eve, name).id, if rng.below(2) == 0 { tom } else { admin })
       match step {
         :save_unchanged | :save_a_note => {
-          noted = if step is :save_a_note {
-            SystemDetails { ..details, note: "Ours" }
-          } else {
-            details
-          }
-
-          _ = saver.send(Server.systems.update(id, Edit.of(details, noted)))
+          save_system(saver, name, it => if step is :save_a_note { it.note = "Ours" })
           is_example[name] = false
         }
         :fail_to_save => {
-          namesake = SystemDetails { ..details, name: "Wi-Fi" }
-          expect saver.send(Server.systems.update(id, Edit.of(details, namesake))) fails _
-          expect eve.send(Server.systems.update(id, Edit.of(details, details))) fails _
+          expect save_system(saver, name, it => it.name = "Wi-Fi") fails _
+          expect save_system(eve, name, _ => {}) fails _
         }
         :rely_on_it => {
           _ = add_system(saver, "Nurse call", [id])
           is_example["Nurse call"] = false
         }
         :need_it => _ = eve.send(Server.routine_tasks.add(wards, as_written("Order tea", [id])))
-        :confirm_task =>
-          admin.send(Server.routine_tasks.confirm(as_seen(task_named(eve, "Reach a porter"))))
+        :confirm_task => still_correct(admin, "Reach a porter")
       }
     }
 

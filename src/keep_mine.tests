@@ -2,17 +2,17 @@
 import calls { Edit }
 import test_tabs { BrowserTab, css }
 import server/scenarios { TestClient, wait }
-import ../share/model { SystemDetails, Task }
+import ../share/model { Task }
 import ../share/wording { Name, Note, Steps, Title }
 import ../share/written_task { WrittenTask, WrittenWorkaround }
 import ./binder_screen { offered }
-import ./departments { department_named, set_editors }
-import ./example { with_example }
 import ./main { play }
-import ./routine_tasks { all_tasks }
-import ./systems { system_named }
+import ./routine_tasks
 import ./task_forms { pick }
 import ./helpers/accounts { invited }
+import ./helpers/contents {
+  all_tasks, department_named, save_system, set_editors, system_named, with_example,
+}
 
 with scenarios, test_tabs
 
@@ -154,14 +154,6 @@ test "two questions stay with their own choices when those change places" {
   })
 }
 
-fn save_system(technician: TestClient, name: Str, change: fn(edit SystemDetails)) {
-  seen = system_named(technician, name)
-  var now = copy seen.details
-  change(edit now)
-  _ = technician.send(Server.systems.update(seen.id, Edit.of(seen.details, now)))
-  wait(2s)
-}
-
 test "Edit a system names what someone else made it rely on, or took off" {
   play(() => {
     admin = with_example()
@@ -169,6 +161,7 @@ test "Edit a system names what someone else made it rely on, or took off" {
     tab.click("Edit")
     pick(tab, "Relies on", "Essential power")
     save_system(admin, "Two-way radios", (edit system) => system.relies_on = ["wifi"])
+    wait(2s)
     press(tab, "Save")
     expect questions(tab).contains("Their version relies on Wi-Fi.")
     for button in ["Use theirs", "Save", "Edit"] { press(tab, button) }
@@ -176,6 +169,7 @@ test "Edit a system names what someone else made it rely on, or took off" {
 
     pick(tab, "Relies on", "Essential power")
     save_system(admin, "Two-way radios", (edit system) => system.relies_on = [])
+    wait(2s)
     press(tab, "Save")
     expect questions(tab).contains("Their version relies on no system.")
     expect questions(tab).contains("Keep mine would add Wi-Fi and Essential power.")
@@ -354,6 +348,7 @@ test "Keep mine shows each field of a system whole" {
       else => system.note = ""
     })
 
+    wait(2s)
     words: Text = match field {
       "Name" => padded(60)
       "Group" => "Clinical"

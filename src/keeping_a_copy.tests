@@ -4,10 +4,8 @@ import test_tabs { BrowserTab, css, open_tab }
 import server/scenarios { TestClient, becomes_true, wait }
 import ../share/model { Binder }
 import ./account { sign_in_by_form }
-import ./binder
-import ./example { with_example }
 import ./main { play }
-import ./systems { add_system }
+import ./helpers/contents { add_system, contents_for, with_example }
 
 with scenarios, test_tabs
 
@@ -20,7 +18,7 @@ fn stored_copy(tab: BrowserTab) -> StoredCopy? {
 pub fn stored_time(tab: BrowserTab) -> Moment { stored_copy(tab)?.as_of else panic("no copy") }
 
 fn is_current(tab: BrowserTab, someone: TestClient) -> Bool {
-  stored_copy(tab)?.contents == someone.send(Server.binder.contents())
+  stored_copy(tab)?.contents == contents_for(someone)
 }
 
 pub fn signed_in_tab(name: Str, address: Str = "/") -> BrowserTab {

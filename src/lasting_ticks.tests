@@ -2,11 +2,11 @@
 import test_tabs { BrowserTab, css, open_tab }
 import server/scenarios { anonymous, becomes_true, checkpoint, move_clock, wait }
 import ./account { sign_in_by_form }
-import ./example { with_example }
 import ./main { play }
 import ./people
 import ./reset
 import ./helpers/accounts { invited, mailed_code, sign_in_on_20_browsers, signed_in }
+import ./helpers/contents { with_example }
 
 with scenarios, test_tabs
 

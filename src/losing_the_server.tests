@@ -2,11 +2,10 @@
 import test_server
 import test_tabs { css }
 import server/scenarios { becomes_true, kill, move_clock, start, wait }
-import ./example { with_example }
 import ./keep_mine { edit_porter_task, pick_for, porter_task, press }
 import ./main { play }
 import ./opening_the_copy { counts, notice, reader_tab }
-import ./systems { add_system }
+import ./helpers/contents { add_system, with_example }
 
 with scenarios, test_tabs
 

@@ -2,10 +2,10 @@ import calls { Seen }
 import test_tabs { css, open_tab }
 import server/scenarios { becomes_true, wait }
 import ./account { sign_in_by_form }
-import ./example { with_example }
 import ./main { play }
 import ./people { SeenRole }
 import ./helpers/accounts { invited, sign_in_on_20_browsers, signed_in }
+import ./helpers/contents { with_example }
 
 with scenarios, test_tabs
 

@@ -2,11 +2,9 @@
 import test_tabs { BrowserTab, css }
 import server/scenarios { kill, wait }
 import ./binder_screen { offered }
-import ./departments { add_department }
-import ./example { with_example }
 import ./main { play }
 import ./people
-import ./routine_tasks { task_named }
+import ./helpers/contents { add_department, task_named, with_example }
 
 with scenarios, test_tabs
 

@@ -1,16 +1,12 @@
 // Opening the binder with no server. A scene only stands in for the service worker while its
 // browser is offline, so test/no_server.py has the server that's stopped, failing or silent.
-import calls { Edit }
 import test_tabs { BrowserTab, css, open_tab }
 import server/scenarios { becomes_true, move_clock, wait }
-import ../share/model { SystemDetails }
 import ./binder_screen { offered }
-import ./example { with_example }
 import ./keeping_a_copy { signed_in_tab }
 import ./main { play }
-import ./routine_tasks { all_tasks, task_named }
-import ./systems { system_named }
 import ./helpers/accounts { invited }
+import ./helpers/contents { all_tasks, save_system, task_named, with_example }
 
 with scenarios, test_tabs
 
@@ -145,9 +141,7 @@ test "when the server is back, the current binder replaces the copy under the sa
     (admin, first) = (with_example(), reader_tab("rae"))
     first.click("Hospital network")
     close_and_go_offline(first)
-    phones = system_named(admin, "Red emergency phones")
-    linked = SystemDetails { ..phones.details, relies_on: ["network"] }
-    _ = admin.send(Server.systems.update(phones.id, Edit.of(phones.details, linked)))
+    save_system(admin, "Red emergency phones", it => it.relies_on = ["network"])
 
     tab = opened("rae", "/")
     expect counts(tab) == ["2", "6", "2"] and notice(tab) == [as_of_nine]

@@ -1,7 +1,7 @@
 import test_tabs { css }
 import server/scenarios
-import ./example { with_example }
 import ./main { play }
+import ./helpers/contents { with_example }
 
 with scenarios, test_tabs
 

@@ -2,12 +2,12 @@
 import test_tabs { BrowserTab, css }
 import server/scenarios { becomes_true, kill, wait }
 import ./account { sign_in_by_form }
-import ./example { with_example }
 import ./keeping_a_copy { signed_in_tab }
 import ./main { play }
 import ./opening_the_copy { counts, notice, opened, reader_tab, reload_offline }
 import ./people
 import ./helpers/accounts { invited, sign_in_on_20_browsers }
+import ./helpers/contents { with_example }
 
 with scenarios, test_tabs
 

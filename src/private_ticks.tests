@@ -2,11 +2,10 @@
 import test_tabs { BrowserTab, css, open_tab }
 import server/scenarios { becomes_true, move_clock, stored_rows, wait }
 import ./account { sign_in_by_form }
-import ./example { with_example }
 import ./main { play }
 import ./people
-import ./systems { add_system }
 import ./helpers/accounts { invited, signed_in }
+import ./helpers/contents { add_system, with_example }
 
 with scenarios, test_tabs
 

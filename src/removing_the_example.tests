@@ -1,45 +1,18 @@
 // What the server does when it's asked to remove the example.
-import calls { Edit, Seen }
 import tasks
 import server/scenarios { TestClient, anonymous, kill, start }
 import ../share/example_removal { Removal }
 import ../share/model { Binder }
-import ./binder
-import ./departments { department_named, set_editors }
-import ./example { with_example }
+import ./example
 import ./main { play }
-import ./routine_tasks { as_seen, as_written, task_named }
-import ./systems { add_system, system_named }
+import ./routine_tasks
 import ./helpers/accounts { invited, signed_in }
+import ./helpers/contents {
+  add_editor, add_system, as_seen, as_written, contents_for, department_named, remove_departments,
+  save_system, sizes, still_correct, task_named, with_example,
+}
 
 with scenarios
-
-pub fn contents_for(someone: TestClient) -> Binder { someone.send(Server.binder.contents()) }
-
-// How many tasks and how many systems the binder has.
-pub fn sizes(someone: TestClient) -> (Int, Int) {
-  contents = contents_for(someone)
-  (contents.tasks.size, contents.systems.size)
-}
-
-pub fn save_unchanged(technician: TestClient, name: Str) {
-  system = system_named(technician, name)
-  _ = technician.send(Server.systems.update(system.id, Edit.of(system.details, system.details)))
-}
-
-pub fn still_correct(editor: TestClient, title: Str) {
-  editor.send(Server.routine_tasks.confirm(as_seen(task_named(editor, title))))
-}
-
-pub fn add_editor(department: Str, editor_id: Text) {
-  set_editors(department, department_named(department).details.editors + [editor_id])
-}
-
-pub fn remove_departments(admin: TestClient) {
-  for it in admin.send(Server.departments.list()) {
-    admin.send(Server.departments.remove(Seen.of(it)))
-  }
-}
 
 // A caller may name anything, so this names all that's in the binder, labeled or not.
 fn everything(someone: TestClient) -> Removal {
@@ -50,7 +23,7 @@ fn everything(someone: TestClient) -> Removal {
   }
 }
 
-pub fn remove_example(admin: TestClient) -> (Int, Int) {
+fn remove_example(admin: TestClient) -> (Int, Int) {
   removed = admin.send(Server.example.remove(everything(admin)))
   (removed.task_ids.size, removed.system_ids.size)
 }
@@ -81,7 +54,7 @@ test "what's ours stays as it was, and so do the example systems that it needs" 
   play(() => {
     (ada, (tom, _)) = (with_example(), invited("tom", :technician))
     still_correct(ada, "Request an urgent X-ray")
-    save_unchanged(tom, "Image archive")
+    save_system(tom, "Image archive", _ => {})
     before = contents_for(ada)
     expect remove_example(ada) == (9, 13)
 
@@ -119,7 +92,7 @@ test "what has become ours or needed since the question stays, and the rest goes
   play(() => {
     (ada, (tom, _)) = (with_example(), invited("tom", :technician))
     removing = Server.example.remove(everything(ada))
-    save_unchanged(tom, "Elevators")
+    save_system(tom, "Elevators", _ => {})
     _ = add_system(tom, "Nurse call", ["radios"])
     expect ada.send(removing).system_ids.size == 17
     expect system_names(ada) == ["Elevators", "Essential power", "Nurse call", "Two-way radios"]

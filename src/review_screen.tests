@@ -1,12 +1,9 @@
 // The review of the example hospital. The answers here were worked out by hand.
-import calls { Edit }
 import test_tabs { css }
 import server/scenarios { becomes_true }
-import ../share/model { SystemDetails }
-import ./example { with_example }
 import ./main { play }
-import ./systems { system_named }
 import ./helpers/accounts { invited, signed_in }
+import ./helpers/contents { save_system, with_example }
 
 with scenarios, test_tabs
 
@@ -69,9 +66,8 @@ test "an editor closes a gap from the review" {
 test "a newly recorded link shows up as a weak point while the review is open" {
   play(() => {
     admin = with_example()
-    (tab, red_phones) = (admin.open_tab("/review"), system_named(admin, "Red emergency phones"))
-    digital = SystemDetails { ..red_phones.details, relies_on: ["network"] }
-    _ = admin.send(Server.systems.update(red_phones.id, Edit.of(red_phones.details, digital)))
+    tab = admin.open_tab("/review")
+    save_system(admin, "Red emergency phones", it => it.relies_on = ["network"])
     expect becomes_true(2s, () => tab.texts(css(".stats dd")) == ["6", "4", "5"])
     expect tab.texts(css("article[aria-label='Report an urgent result'] summary"))
       == ["Essential power", "Hospital network"]

@@ -1,34 +1,17 @@
 import calls { Edit, Seen }
 import tasks
-import server/scenarios { TestClient, kill, start, wait }
-import ../share/model { Task, Workaround }
+import server/scenarios { kill, start, wait }
 import ../share/wording { Title }
-import ./binder
-import ./departments { department_named, editor_of, set_editors }
+import ./departments
 import ./main { play }
-import ./systems { add_system, system_named }
+import ./systems
 import ./helpers/accounts { invited, signed_in }
+import ./helpers/contents {
+  add_editor, add_system, all_tasks, as_seen, as_written, department_named, editor_of, set_editors,
+  system_named, task_named,
+}
 
 with scenarios
-
-// A task with one workaround.
-pub fn task_details(title: Title, needs: List<Text> = []) -> TaskDetails {
-  TaskDetails { title, workarounds: [Workaround { id: "1", title: "Walk there", needs }] }
-}
-
-pub fn as_written(title: Title, needs: List<Text> = []) -> WrittenTask {
-  WrittenTask(task_details(title, needs))
-}
-
-pub fn all_tasks(someone: TestClient) -> List<Task> { someone.send(Server.binder.contents()).tasks }
-
-pub fn task_named(someone: TestClient, title: Str) -> Task {
-  all_tasks(someone).first_where(it => it.details.title == title) else panic("no such task")
-}
-
-pub fn as_seen(task: Task) -> Seen<SeenTask> {
-  Seen.of(SeenTask { id: task.id, details: task.details })
-}
 
 test "an editor adds, changes and removes their department's task" {
   play(() => {
@@ -96,7 +79,7 @@ test "a task keeps the systems that it needs, and its department, from being rem
 test "confirming a task records who and when, unless it has changed since they saw it" {
   play(() => {
     ((eve, wards), (fay, fay_id)) = (editor_of("Wards", "eve"), invited("fay"))
-    set_editors("Wards", department_named("Wards").details.editors + [fay_id])
+    add_editor("Wards", fay_id)
     id = eve.send(Server.routine_tasks.add(wards, as_written("Order linen")))
     seen = task_named(fay, "Order linen")
     _ = eve.send(

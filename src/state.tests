@@ -2,7 +2,7 @@
 // would notice if a rule were weakened or removed.
 import ../share/model { Workaround }
 import ../share/wording { Name }
-import ./routine_tasks { task_details }
+import ./helpers/contents { task_details }
 
 fn system(name: Name, relies_on: List<Text> = []) -> SavedSystem {
   SavedSystem { details: SystemDetails { name, kind: :infrastructure, relies_on } }

@@ -3,13 +3,11 @@ import calls { Edit }
 import random
 import test_tabs { BrowserTab, css }
 import server/scenarios { TestClient, wait }
-import ./departments { editor_of }
-import ./example { with_example }
 import ./main { play }
-import ./routine_tasks { all_tasks, as_written }
-import ./systems { add_system }
+import ./routine_tasks
 import ./task_forms { pick }
 import ./helpers/accounts { invited, signed_in }
+import ./helpers/contents { add_system, all_tasks, as_written, editor_of, with_example }
 
 with scenarios, test_tabs
 

@@ -1,11 +1,10 @@
 // The list of systems, and each system's own screen.
 import test_tabs { BrowserTab, css }
 import server/scenarios { wait }
-import ./example { with_example }
 import ./main { play }
-import ./systems { add_system }
 import ./task_forms { pick }
 import ./helpers/accounts { invited, signed_in }
+import ./helpers/contents { add_system, with_example }
 
 with scenarios, test_tabs
 

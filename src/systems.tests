@@ -1,26 +1,12 @@
 import calls { Edit, Seen }
 import tasks
-import server/scenarios { TestClient }
-import ../share/wording { Name }
-import ./binder
+import server/scenarios
 import ./departments { DepartmentDetails }
 import ./main { play }
 import ./helpers/accounts { invited, signed_in }
+import ./helpers/contents { add_system, contents_for, system_details, system_named }
 
 with scenarios
-
-pub fn system_details(name: Name, relies_on: List<Text> = []) -> SystemDetails {
-  SystemDetails { name, kind: :infrastructure, relies_on }
-}
-
-pub fn add_system(technician: TestClient, name: Name, relies_on: List<Text> = []) -> Text {
-  technician.send(Server.systems.add(system_details(name, relies_on)))
-}
-
-pub fn system_named(someone: TestClient, name: Str) -> System {
-  all = someone.send(Server.binder.contents()).systems
-  all.first_where(it => it.details.name == name) else panic("no such system")
-}
 
 test "technical staff record systems, which a reader can see but not change" {
   play(() => {
@@ -94,7 +80,7 @@ test "if one person removes a system as another comes to rely on it, just one su
       })
 
       expect replies.count(reply => reply.status() == 200) == 1
-      expect tom.send(Server.binder.contents()).systems.size is 0 | 2
+      expect contents_for(tom).systems.size is 0 | 2
     })
   })
 }

@@ -4,13 +4,15 @@ import test_tabs { BrowserTab, css, open_tab }
 import server/scenarios { wait }
 import ./account { sign_in_by_form }
 import ./binder_screen { offered }
-import ./departments { department_named, editor_of, set_editors }
-import ./example { with_example }
 import ./main { play }
-import ./routine_tasks { all_tasks, as_written, task_named }
-import ./systems { add_system, system_named }
+import ./routine_tasks
+import ./systems
 import ./task_screens { open_task }
 import ./helpers/accounts { invited, sign_in_on_20_browsers }
+import ./helpers/contents {
+  add_editor, add_system, all_tasks, as_written, editor_of, set_editors, system_named, task_named,
+  with_example,
+}
 
 with scenarios, test_tabs
 
@@ -111,7 +113,7 @@ test "an unsaved task waits for its editor, and the next editor at that computer
   (signs_out, is_new) = (each(true, false), each(true, false))
   play(() => {
     ((eve, wards), (_, fay_id)) = (editor_of("Wards", "eve"), invited("fay"))
-    set_editors("Wards", department_named("Wards").details.editors + [fay_id])
+    add_editor("Wards", fay_id)
     id = eve.send(Server.routine_tasks.add(wards, as_written("Order tea")))
     address: Text = if is_new { "/tasks/new" } else { "/tasks/{id}/edit" }
     tab = open_tab(address)

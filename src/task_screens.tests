@@ -3,11 +3,10 @@ import calls { Edit }
 import test_tabs { BrowserTab, css }
 import server/scenarios { TestClient, becomes_true, kill, start, wait }
 import ../share/written_task { WrittenTask }
-import ./departments { editor_of }
-import ./example { with_example }
 import ./main { play }
-import ./routine_tasks { all_tasks, as_written, task_named }
+import ./routine_tasks
 import ./helpers/accounts { signed_in }
+import ./helpers/contents { all_tasks, as_written, editor_of, task_named, with_example }
 
 with scenarios, test_tabs
 

@@ -7,14 +7,17 @@ import server/scenarios { TestClient }
 import ../share/model { SystemDetails }
 import ../share/wording { Name, Title }
 import ./binder
-import ./departments { DepartmentDetails, add_department, department_named }
-import ./example { with_example }
+import ./departments { DepartmentDetails }
 import ./main { play }
 import ./roles { Role }
-import ./routine_tasks { as_written, task_details }
+import ./routine_tasks
 import ./state { SavedDepartment, SavedSystem, SavedTask, State }
-import ./systems { add_system, system_details, system_named }
+import ./systems
 import ./helpers/accounts { invited }
+import ./helpers/contents {
+  add_department, add_system, as_written, department_named, save_system, system_details,
+  task_details, with_example,
+}
 
 with scenarios
 
@@ -23,9 +26,7 @@ test "a system can't be added or renamed as a second Desk phones" {
   play(() => {
     (_, (tom, _)) = (with_example(), invited("tom", :technician))
     expect add_system(tom, name) fails e and e.message == "There's already a system with that name."
-    pagers = system_named(tom, "Pagers")
-    change = Edit.of(pagers.details, SystemDetails { ..pagers.details, name })
-    expect tom.send(Server.systems.update(pagers.id, change)) fails e and e.field == "name"
+    expect save_system(tom, "Pagers", it => it.name = name) fails e and e.field == "name"
     expect add_system(tom, "Deskphones") succeeds
   })
 }

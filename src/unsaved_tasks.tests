@@ -2,12 +2,12 @@
 import test_tabs { BrowserTab }
 import server/scenarios { kill, start, wait }
 import ../share/written_task { WrittenTask }
-import ./example { with_example }
 import ./keep_mine {
   Change, edit_porter_task, make, make_as_bo, pick_for, porter_task, press, save_keeping_mine,
   save_porter_task, two_editors,
 }
 import ./main { play }
+import ./helpers/contents { with_example }
 
 with scenarios, test_tabs
 

@@ -1,24 +1,17 @@
 // A tab that has fallen behind shows the newest binder that its device has. A scene can't freeze a
 // tab, so here another browser's copy is stored under it, and test/no_server.py freezes a real one.
-import calls { Edit }
 import test_server
 import test_tabs { open_tab }
-import server/scenarios { TestClient, becomes_true, wait }
-import ../share/model { SystemDetails }
+import server/scenarios { becomes_true, wait }
 import ./account { sign_in_by_form }
 import ./binder_screen { offered }
-import ./example { with_example }
 import ./main { play }
 import ./opening_the_copy { counts, notice, reader_tab }
-import ./systems { system_named }
+import ./helpers/contents { save_system, with_example }
 
 with scenarios, test_tabs
 
-fn set_red_phones(admin: TestClient, relies_on: List<Text>) {
-  phones = system_named(admin, "Red emergency phones")
-  linked = SystemDetails { ..phones.details, relies_on }
-  _ = admin.send(Server.systems.update(phones.id, Edit.of(phones.details, linked)))
-}
+const red_phones = "Red emergency phones"
 
 // What another of Rae's tabs would store now.
 fn fresh_copy() -> List<u8> {
@@ -38,7 +31,7 @@ test "a tab that wakes with no server shows the newer copy, under its own ticks 
     tab.type("Find a task", "x-ray")
     tab.set_network(:offline)
     wait(3m)
-    set_red_phones(admin, ["network"])
+    save_system(admin, red_phones, it => it.relies_on = ["network"])
     tab.store_file("binder", fresh_copy())
 
     wait(1m)
@@ -67,7 +60,10 @@ test "with no server, a tab shows whichever is newer of its binder and the copy,
     (admin, tab) = (with_example(), reader_tab("rae"))
     tab.click("Hospital network")
     if history is :copy_was_refused { tab.set_storage_full(true) }
-    if history is :copy_undid_it | :copy_is_damaged { set_red_phones(admin, ["network"]) }
+    if history is :copy_undid_it | :copy_is_damaged {
+      save_system(admin, red_phones, it => it.relies_on = ["network"])
+    }
+
     wait(5s)
     if is_hidden { tab.hide() }
     if history is not :copy_was_refused and history is not :tab_heard_it_last {
@@ -77,11 +73,12 @@ test "with no server, a tab shows whichever is newer of its binder and the copy,
     wait(3m)
     match history {
       :copy_is_newer | :copy_is_the_same | :copy_undid_it => {
-        set_red_phones(admin, if history.is_linked { ["network"] } else { [] })
+        links: List<Text> = if history.is_linked { ["network"] } else { [] }
+        save_system(admin, red_phones, it => it.relies_on = links)
         tab.store_file("binder", fresh_copy())
       }
       :copy_was_refused => {
-        set_red_phones(admin, ["network"])
+        save_system(admin, red_phones, it => it.relies_on = ["network"])
         wait(10s)
       }
       :copy_is_damaged => tab.store_file("binder", "\{".bytes)
@@ -93,7 +90,7 @@ test "with no server, a tab shows whichever is newer of its binder and the copy,
         tab.store_file("binder", fresh_copy())
         wait(4500ms)
         tab.set_network(:lost_request(test_server.every_time), only: "/_calls/binder/contents")
-        set_red_phones(admin, ["network"])
+        save_system(admin, red_phones, it => it.relies_on = ["network"])
         expect becomes_true(1s, () => counts(tab) == ["2", "4", "4"])
       }
     }
@@ -105,7 +102,7 @@ test "with no server, a tab shows whichever is newer of its binder and the copy,
     expect notice(tab) == ["Offline copy, as of Mar 1, 2027, 9:{history.minute} AM."]
 
     // The server's own binder takes over from either.
-    set_red_phones(admin, ["radios"])
+    save_system(admin, red_phones, it => it.relies_on = ["radios"])
     tab.set_network(:ok)
     expect becomes_true(1m, () => notice(tab) == [] and counts(tab) == ["2", "6", "2"])
   })
