@@ -1,16 +1,11 @@
-import test_tabs { BrowserTab, open_tab }
+import test_tabs { open_tab }
 import server/scenarios { Reply, anonymous, checkpoint }
 import ./main { play }
 import ./helpers/accounts { invited, mailed_code }
+import ./helpers/tabs { sign_in_by_form }
 
 fn post_join(name: Str, code: Text?) -> Reply {
   anonymous().post_call(Server.account.join(name, "{name}@example.com", "a-password", code))
-}
-
-pub fn sign_in_by_form(tab: BrowserTab, name: Str, password: Str) {
-  tab.type("Email", "{name}@example.com")
-  tab.type("Password", password)
-  tab.click("Sign in")
 }
 
 test "signing in takes the right password, which its owner can change" with scenarios, test_tabs {

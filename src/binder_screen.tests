@@ -4,25 +4,17 @@ import random
 import test_tabs { BrowserTab, css, open_tab }
 import server/scenarios { becomes_true, move_clock, wait }
 import ../share/wording { Name }
-import ./account { sign_in_by_form }
 import ./main { play }
 import ./systems
 import ./helpers/accounts { invited, signed_in }
 import ./helpers/contents { add_system, save_system, system_named, with_example }
+import ./helpers/tabs { counts, offered, reader_tab, sign_in_by_form, sign_out }
 
 with scenarios, test_tabs
 
-pub fn offered(tab: BrowserTab, task: Str) -> Text {
-  tab.texts(css("article[aria-label='{task}'] h4"))[0]
-}
-
-fn counts(tab: BrowserTab) -> List<Text> { tab.texts(css(".counts strong")) }
-
-fn readers_tab(name: Str) -> BrowserTab { invited(name).0.open_tab("/") }
-
 test "an admin loads the example from the empty binder, and a reader isn't offered that" {
   play(() => {
-    expect not readers_tab("rae").is_visible("Load the example")
+    expect not reader_tab("rae").is_visible("Load the example")
     tab = signed_in("admin").open_tab("/")
     tab.click("Load the example")
     expect tab.has_text(css("dialog"), "made up, and so are its systems and the links between them")
@@ -35,7 +27,7 @@ test "an admin loads the example from the empty binder, and a reader isn't offer
 test "one tick moves every task to its first workaround that still works" {
   play(() => {
     _ = with_example()
-    tab = readers_tab("rae")
+    tab = reader_tab("rae")
     tab.click("Hospital network")
     expect tab.texts(css("article h4")) == [
       "Call Imaging on the red phone",
@@ -114,7 +106,7 @@ test "a reader narrows the list by words, by department and by standing" {
 test "one reader's ticks don't reach another, even the next person at the same computer" {
   play(() => {
     _ = (with_example(), invited("rae"))
-    (ward_computer, elsewhere) = (open_tab("/"), readers_tab("sam"))
+    (ward_computer, elsewhere) = (open_tab("/"), reader_tab("sam"))
     sign_in_by_form(ward_computer, "rae", "a-password")
     ward_computer.click("Essential power")
     elsewhere.click("Two-way radios")
@@ -123,8 +115,7 @@ test "one reader's ticks don't reach another, even the next person at the same c
     expect counts(ward_computer) == ["0", "6", "4"] and counts(elsewhere) == ["10", "0", "0"]
     expect not ward_computer.is_checked("Two-way radios")
 
-    ward_computer.click("Account")
-    ward_computer.click("Sign out")
+    sign_out(ward_computer)
     sign_in_by_form(ward_computer, "sam", "a-password")
     expect counts(ward_computer) == ["10", "0", "0"]
   })
@@ -156,7 +147,7 @@ test "ticks work on a device whose storage is full" {
 
 test "a link that's recorded during an outage takes a workaround off a reader's screen" {
   play(() => {
-    (admin, tab) = (with_example(), readers_tab("rae"))
+    (admin, tab) = (with_example(), reader_tab("rae"))
     tab.click("Hospital network")
     save_system(admin, "Two-way radios", it => it.relies_on = ["wifi"])
     expect becomes_true(2s, () => offered(tab, "Reach a porter") == "Send a runner to the lodge")
@@ -262,7 +253,7 @@ fn are_counts_whole(tab: BrowserTab, width: Int) -> Bool {
 test "on a phone, a reader sees all three counts, and that they ticked just now" {
   play(() => {
     _ = with_example()
-    tab = readers_tab("rae")
+    tab = reader_tab("rae")
     tab.resize(390, 800)
     expect counts(tab) == ["10", "0", "0"] and are_counts_whole(tab, 390)
     tick_on_a_phone(tab, "Hospital network")

@@ -1,9 +1,9 @@
 import test_tabs { css }
 import server/scenarios { becomes_true, wait }
 import ./main { play }
-import ./task_forms { pick }
 import ./helpers/accounts { invited, signed_in }
 import ./helpers/contents { editor_of, with_example }
+import ./helpers/tabs { pick }
 
 with scenarios, test_tabs
 

@@ -4,16 +4,15 @@ import test_tabs { BrowserTab, css, open_tab }
 import server/scenarios { TestClient, becomes_true, kill, start, wait }
 import ../share/model { TaskDetails, Workaround }
 import ../share/written_task { WrittenTask }
-import ./account { sign_in_by_form }
-import ./binder_screen { offered }
-import ./keeping_a_copy { signed_in_tab }
 import ./main { play }
-import ./opening_the_copy { counts, notice, reader_tab, reload_offline }
 import ./routine_tasks
 import ./helpers/accounts { invited }
 import ./helpers/contents {
   add_editor, add_system, all_tasks, as_seen, contents_for, department_named, remove_departments,
   save_system, sizes, still_correct, system_named, task_named, with_example,
+}
+import ./helpers/tabs {
+  counts, notice, offered, reader_tab, reload_offline, sign_in_by_form, signed_in_tab,
 }
 
 with scenarios, test_tabs

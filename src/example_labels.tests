@@ -7,12 +7,12 @@ import ../share/wording { Name }
 import ./main { play }
 import ./routine_tasks
 import ./systems
-import ./task_forms { pick }
 import ./helpers/accounts { invited }
 import ./helpers/contents {
   add_system, as_seen, as_written, editor_of, save_system, still_correct, system_named, task_named,
   with_example,
 }
+import ./helpers/tabs { pick }
 
 with scenarios, test_tabs
 

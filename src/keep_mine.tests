@@ -5,14 +5,13 @@ import server/scenarios { TestClient, wait }
 import ../share/model { Task }
 import ../share/wording { Name, Note, Steps, Title }
 import ../share/written_task { WrittenTask, WrittenWorkaround }
-import ./binder_screen { offered }
 import ./main { play }
 import ./routine_tasks
-import ./task_forms { pick }
 import ./helpers/accounts { invited }
 import ./helpers/contents {
   all_tasks, department_named, save_system, set_editors, system_named, with_example,
 }
+import ./helpers/tabs { offered, pick, pick_for, press }
 
 with scenarios, test_tabs
 
@@ -43,15 +42,6 @@ pub fn save_porter_task(editor: TestClient, change: fn(edit WrittenTask)) {
   change(edit now)
   id = saved_porter_task(editor).id
   _ = editor.send(Server.routine_tasks.update(id, Edit.of(porter_task(editor), now)))
-  wait(2s)
-}
-
-pub fn pick_for(tab: BrowserTab, choice: Int, system: Str) {
-  pick(tab, "Systems it needs for choice {choice}", system)
-}
-
-pub fn press(tab: BrowserTab, button: Str) {
-  tab.click(button)
   wait(2s)
 }
 

@@ -3,9 +3,9 @@ import json { Json }
 import test_tabs { BrowserTab, css, open_tab }
 import server/scenarios { TestClient, becomes_true, wait }
 import ../share/model { Binder }
-import ./account { sign_in_by_form }
 import ./main { play }
 import ./helpers/contents { add_system, contents_for, with_example }
+import ./helpers/tabs { signed_in_tab }
 
 with scenarios, test_tabs
 
@@ -15,17 +15,10 @@ fn stored_copy(tab: BrowserTab) -> StoredCopy? {
   json.try_decode<StoredCopy>((try tab.stored_file("binder")).text())
 }
 
-pub fn stored_time(tab: BrowserTab) -> Moment { stored_copy(tab)?.as_of else panic("no copy") }
+fn stored_time(tab: BrowserTab) -> Moment { stored_copy(tab)?.as_of else panic("no copy") }
 
 fn is_current(tab: BrowserTab, someone: TestClient) -> Bool {
   stored_copy(tab)?.contents == contents_for(someone)
-}
-
-pub fn signed_in_tab(name: Str, address: Str = "/") -> BrowserTab {
-  tab = open_tab(address, browser: name)
-  sign_in_by_form(tab, name, "a-password")
-  wait(1s)
-  tab
 }
 
 test "on any screen, shown or hidden, the copy follows a change within ten seconds" {

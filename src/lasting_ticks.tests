@@ -1,12 +1,13 @@
 // A session's ending never by itself loses a reader's ticks.
-import test_tabs { BrowserTab, css, open_tab }
+import test_tabs { BrowserTab, open_tab }
 import server/scenarios { anonymous, becomes_true, checkpoint, move_clock, wait }
-import ./account { sign_in_by_form }
+import ./account
 import ./main { play }
 import ./people
 import ./reset
 import ./helpers/accounts { invited, mailed_code, sign_in_on_20_browsers, signed_in }
 import ./helpers/contents { with_example }
+import ./helpers/tabs { counts, shows_only_the_sign_in, sign_in_by_form, sign_out }
 
 with scenarios, test_tabs
 
@@ -19,19 +20,8 @@ fn tick_as_rae() -> (BrowserTab, Text) {
   (tab, rae_id)
 }
 
-fn counts(tab: BrowserTab) -> List<Text> { tab.texts(css(".counts strong")) }
-
-fn sign_out(tab: BrowserTab) {
-  tab.click("Account")
-  tab.click("Sign out")
-}
-
 fn has_no_ticks(tab: BrowserTab) -> Bool {
   tab.is_visible("Nothing is ticked.") and counts(tab) == ["10", "0", "0"]
-}
-
-fn shows_only_the_sign_in(tab: BrowserTab) -> Bool {
-  tab.is_visible("Sign in") and not tab.screen().contains("Hospital network") and counts(tab) == []
 }
 
 test "a reader whose account signs in on 20 more browsers reloads, signs in, and has her ticks" {

@@ -1,11 +1,10 @@
 // A binder that's open as its server goes never looks newer than it is.
-import test_server
 import test_tabs { css }
 import server/scenarios { becomes_true, kill, move_clock, start, wait }
-import ./keep_mine { edit_porter_task, pick_for, porter_task, press }
+import ./keep_mine { edit_porter_task, porter_task }
 import ./main { play }
-import ./opening_the_copy { counts, notice, reader_tab }
 import ./helpers/contents { add_system, with_example }
+import ./helpers/tabs { Cut, counts, cut_off, notice, pick_for, press, reader_tab }
 
 with scenarios, test_tabs
 
@@ -64,8 +63,6 @@ test "a form that's open as the server goes keeps what's in it, and saves once i
   })
 }
 
-type Cut = dead_server | offline | lost_calls
-
 fn minutes_past_nine(moment: Moment) -> Int { moment.ms() / 60_000 % 60 }
 
 // The tab is open for long enough that the time of its opening, or of its last stored copy, is
@@ -89,12 +86,7 @@ test "however the server is lost, the time is never late, nor over five minutes 
     }
 
     lost_at = minutes_past_nine(Clock.now())
-    match cut {
-      :dead_server => kill()
-      :offline => tab.set_network(:offline)
-      :lost_calls => tab.set_network(:lost_request(test_server.every_time), only: "/_calls/")
-    }
-
+    cut_off(tab, cut)
     wait(1m)
     said = notice(tab)
     expect [0, 1, 2, 3, 4].any(early => {

@@ -1,11 +1,11 @@
 import calls { Seen }
 import test_tabs { css, open_tab }
 import server/scenarios { becomes_true, wait }
-import ./account { sign_in_by_form }
 import ./main { play }
 import ./people { SeenRole }
 import ./helpers/accounts { invited, sign_in_on_20_browsers, signed_in }
 import ./helpers/contents { with_example }
+import ./helpers/tabs { sign_in_by_form }
 
 with scenarios, test_tabs
 

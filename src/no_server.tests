@@ -1,22 +1,12 @@
 // An open binder goes on working when its server can't be reached, which is when it's needed most.
 import test_tabs { BrowserTab, css }
 import server/scenarios { kill, wait }
-import ./binder_screen { offered }
 import ./main { play }
 import ./people
 import ./helpers/contents { add_department, task_named, with_example }
+import ./helpers/tabs { Cut, cut_off, offered }
 
 with scenarios, test_tabs
-
-// A device may know that it's offline, or only that nothing answers.
-type Cut = offline | dead_server
-
-fn cut_off(tab: BrowserTab, cut: Cut) {
-  match cut {
-    :offline => tab.set_network(:offline)
-    :dead_server => kill()
-  }
-}
 
 fn check_binder_works(tab: BrowserTab) {
   tab.click("Binder")

@@ -1,35 +1,13 @@
 // Opening the binder with no server. A scene only stands in for the service worker while its
 // browser is offline, so test/no_server.py has the server that's stopped, failing or silent.
-import test_tabs { BrowserTab, css, open_tab }
+import test_tabs { BrowserTab, css }
 import server/scenarios { becomes_true, move_clock, wait }
-import ./binder_screen { offered }
-import ./keeping_a_copy { signed_in_tab }
 import ./main { play }
 import ./helpers/accounts { invited }
 import ./helpers/contents { all_tasks, save_system, task_named, with_example }
+import ./helpers/tabs { counts, notice, offered, opened, reader_tab, reload_offline, signed_in_tab }
 
 with scenarios, test_tabs
-
-pub fn counts(tab: BrowserTab) -> List<Text> { tab.texts(css(".counts strong")) }
-
-pub fn notice(tab: BrowserTab) -> List<Text> { tab.texts(css(".offline-notice strong")) }
-
-pub fn reader_tab(name: Str, address: Str = "/") -> BrowserTab {
-  _ = invited(name)
-  signed_in_tab(name, address)
-}
-
-pub fn reload_offline(tab: BrowserTab) {
-  tab.set_network(:offline)
-  tab.reload()
-  wait(5s)
-}
-
-pub fn opened(name: Str, address: Str) -> BrowserTab {
-  tab = open_tab(address, browser: name)
-  wait(5s)
-  tab
-}
 
 fn close_and_go_offline(tab: BrowserTab) {
   tab.set_network(:offline)

@@ -1,20 +1,16 @@
 // Nobody is shown another account's copy or ticks, or a copy after signing out.
 import test_tabs { BrowserTab, css }
 import server/scenarios { becomes_true, kill, wait }
-import ./account { sign_in_by_form }
-import ./keeping_a_copy { signed_in_tab }
 import ./main { play }
-import ./opening_the_copy { counts, notice, opened, reader_tab, reload_offline }
 import ./people
 import ./helpers/accounts { invited, sign_in_on_20_browsers }
 import ./helpers/contents { with_example }
+import ./helpers/tabs {
+  counts, notice, opened, reader_tab, reload_offline, shows_nothing_of_the_binder,
+  shows_only_the_sign_in, sign_in_by_form, sign_out, signed_in_tab,
+}
 
 with scenarios, test_tabs
-
-fn shows_nothing_of_the_binder(tab: BrowserTab) -> Bool {
-  screen = tab.screen()
-  not ["Hospital network", "Reach a porter", "Offline copy"].any(it => screen.contains(it))
-}
 
 fn has_no_copy(tab: BrowserTab) -> Bool {
   tab.is_visible("The server can't be reached, and there's no copy to show")
@@ -22,13 +18,8 @@ fn has_no_copy(tab: BrowserTab) -> Bool {
     and shows_nothing_of_the_binder(tab)
 }
 
-fn shows_only_the_sign_in(tab: BrowserTab) -> Bool {
-  tab.is_visible("Sign in") and shows_nothing_of_the_binder(tab)
-}
-
 fn press_sign_out(tab: BrowserTab) {
-  tab.click("Account")
-  tab.click("Sign out")
+  sign_out(tab)
   wait(2s)
 }
 

@@ -1,11 +1,11 @@
 // One reader's ticks never affect what anyone else sees.
 import test_tabs { BrowserTab, css, open_tab }
 import server/scenarios { becomes_true, move_clock, stored_rows, wait }
-import ./account { sign_in_by_form }
 import ./main { play }
 import ./people
 import ./helpers/accounts { invited, signed_in }
 import ./helpers/contents { add_system, with_example }
+import ./helpers/tabs { sign_in_by_form }
 
 with scenarios, test_tabs
 

@@ -5,9 +5,9 @@ import test_tabs { BrowserTab, css }
 import server/scenarios { TestClient, wait }
 import ./main { play }
 import ./routine_tasks
-import ./task_forms { pick }
 import ./helpers/accounts { invited, signed_in }
 import ./helpers/contents { add_system, all_tasks, as_written, editor_of, with_example }
+import ./helpers/tabs { pick }
 
 with scenarios, test_tabs
 

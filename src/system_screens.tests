@@ -2,9 +2,9 @@
 import test_tabs { BrowserTab, css }
 import server/scenarios { wait }
 import ./main { play }
-import ./task_forms { pick }
 import ./helpers/accounts { invited, signed_in }
 import ./helpers/contents { add_system, with_example }
+import ./helpers/tabs { pick }
 
 with scenarios, test_tabs
 

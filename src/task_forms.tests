@@ -2,24 +2,17 @@
 import calls { Edit, Seen }
 import test_tabs { BrowserTab, css, open_tab }
 import server/scenarios { wait }
-import ./account { sign_in_by_form }
-import ./binder_screen { offered }
 import ./main { play }
 import ./routine_tasks
 import ./systems
-import ./task_screens { open_task }
 import ./helpers/accounts { invited, sign_in_on_20_browsers }
 import ./helpers/contents {
   add_editor, add_system, all_tasks, as_written, editor_of, set_editors, system_named, task_named,
   with_example,
 }
+import ./helpers/tabs { offered, open_task, pick, sign_in_by_form, sign_out }
 
 with scenarios, test_tabs
-
-pub fn pick(tab: BrowserTab, field: Str, option: Str) {
-  tab.type(field, option)
-  tab.click(css("[role=option]", showing: option))
-}
 
 fn begin_task(tab: BrowserTab) {
   tab.type("Task", "Order linen")
@@ -121,7 +114,7 @@ test "an unsaved task waits for its editor, and the next editor at that computer
     begin_task(tab)
     wait(2s)
     if signs_out {
-      for button in ["Account", "Sign out"] { tab.click(button) }
+      sign_out(tab)
     } else {
       sign_in_on_20_browsers("eve")
       tab.reload()
@@ -134,7 +127,7 @@ test "an unsaved task waits for its editor, and the next editor at that computer
     expect tab.value("Task") == (if is_new { "" } else { "Order tea" })
     expect not tab.screen().contains("linen") and not tab.screen().contains("laundry")
 
-    for button in ["Account", "Sign out"] { tab.click(button) }
+    sign_out(tab)
     sign_in_by_form(tab, "eve", "a-password")
     tab.visit(address)
     expect tab.value("Task") == "Order linen"

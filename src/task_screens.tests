@@ -1,18 +1,15 @@
 // The list of tasks, and each task's own screen.
 import calls { Edit }
 import test_tabs { BrowserTab, css }
-import server/scenarios { TestClient, becomes_true, kill, start, wait }
+import server/scenarios { becomes_true, kill, start, wait }
 import ../share/written_task { WrittenTask }
 import ./main { play }
 import ./routine_tasks
 import ./helpers/accounts { signed_in }
 import ./helpers/contents { all_tasks, as_written, editor_of, task_named, with_example }
+import ./helpers/tabs { open_task }
 
 with scenarios, test_tabs
-
-pub fn open_task(someone: TestClient, title: Str) -> BrowserTab {
-  someone.open_tab("/tasks/{task_named(someone, title).id}")
-}
 
 fn column(tab: BrowserTab, number: Int) -> List<Text> {
   tab.texts(css("tbody td:nth-child({number})"))

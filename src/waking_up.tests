@@ -3,11 +3,9 @@
 import test_server
 import test_tabs { open_tab }
 import server/scenarios { becomes_true, wait }
-import ./account { sign_in_by_form }
-import ./binder_screen { offered }
 import ./main { play }
-import ./opening_the_copy { counts, notice, reader_tab }
 import ./helpers/contents { save_system, with_example }
+import ./helpers/tabs { counts, notice, offered, reader_tab, sign_in_by_form }
 
 with scenarios, test_tabs
 
