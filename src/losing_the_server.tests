@@ -1,10 +1,10 @@
 // A binder that's open as its server goes never looks newer than it is.
 import test_tabs { css }
 import server/scenarios { becomes_true, kill, move_clock, start, wait }
-import ./keep_mine { edit_porter_task, porter_task }
 import ./main { play }
 import ./helpers/contents { add_system, with_example }
 import ./helpers/tabs { Cut, counts, cut_off, notice, pick_for, press, reader_tab }
+import ./helpers/two_editors { edit_porter_task, porter_task }
 
 with scenarios, test_tabs
 

@@ -2,13 +2,13 @@
 import test_tabs { BrowserTab }
 import server/scenarios { kill, start, wait }
 import ../share/written_task { WrittenTask }
-import ./keep_mine {
-  Change, edit_porter_task, make, make_as_bo, porter_task, save_keeping_mine, save_porter_task,
-  two_editors,
-}
 import ./main { play }
 import ./helpers/contents { with_example }
 import ./helpers/tabs { pick_for, press }
+import ./helpers/two_editors {
+  Change, edit_porter_task, make, make_as_bo, porter_task, save_keeping_mine, save_porter_task,
+  two_editors,
+}
 
 with scenarios, test_tabs
 
