@@ -13,6 +13,13 @@ def find():
     return named or next((it for it in found if it), None)
 
 
+def skip_script_if_missing():
+    if not find():
+        with open(os.environ["SKIP_FILE"], "w") as reason:
+            reason.write("Chromium isn't installed")
+        raise SystemExit
+
+
 class Browser:
     """Keeps its cookies and storage in the folder `profile`, so a later one starts with them."""
 

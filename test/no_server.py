@@ -1,108 +1,15 @@
 #!/usr/bin/env python3
 """Opens the built binder in Chromium while its server is stopped, failing or silent."""
 import concurrent.futures
-import contextlib
-import json
-import os
 import signal
-import socket
-import subprocess
-import threading
 import time
-import urllib.request
 
 import chromium
-from large_binder import ordinary_task
-
-PASSWORD = "a-long-password"
-READY = "Ready for an outage on this device"
-UNABLE = "This device can't keep a current copy"
-OFFLINE = "Offline copy, as of"
-NO_COPY = "there's no copy to show"
-SIGN_IN = "Forgot your password?"
-
-
-class Server:
-    """Has the example, and three accounts. They're all admins, since an invitation needs mail."""
-
-    def __init__(self, port):
-        self.port, self.url = port, f"http://127.0.0.1:{port}"
-        self.client = urllib.request.build_opener(urllib.request.HTTPCookieProcessor())
-
-    def __enter__(self):
-        for name in ("rae", "sam"):
-            self.start(name)
-            self.stop()
-        self.start()
-        self.call("account/sign_in", email="admin@example.com", password=PASSWORD)
-        self.call("example/load")
-        return self
-
-    def __exit__(self, *_):
-        self.stop()
-
-    def start(self, admin="admin"):
-        settings = {"PORT": str(self.port), "DATA": f"data-{self.port}"}
-        settings |= {"ADMIN_EMAIL": f"{admin}@example.com", "ADMIN_PASSWORD": PASSWORD}
-        with open(f"server-{self.port}.log", "a") as log:
-            program, env = [os.environ["PROGRAM"]], os.environ | settings
-            self.process = subprocess.Popen(program, env=env, stdout=log, stderr=log)
-        for _ in range(300):
-            with contextlib.suppress(OSError):
-                return self.client.open(f"{self.url}/healthz", timeout=5).close()
-            time.sleep(0.1)
-        self.stop()
-        raise OSError("the server didn't start")
-
-    def stop(self):
-        self.process.kill()
-        self.process.wait()
-
-    def call(self, path, **arguments):
-        headers = {"Content-Type": "application/json", "Origin": self.url}
-        body = json.dumps(arguments).encode()
-        request = urllib.request.Request(f"{self.url}/_calls/{path}", body, headers)
-        with self.client.open(request, timeout=30) as reply:
-            return json.load(reply)
-
-    def browser(self, name):
-        return chromium.Browser(f"browser-{self.port}-{name}")
-
-    @contextlib.contextmanager
-    def stand_in(self, reply):
-        """Gives every request this reply. Its connections stay open, and silent, once it has gone."""
-        self.held, is_over = [], threading.Event()
-
-        def serve():
-            while not is_over.is_set():
-                with contextlib.suppress(OSError):
-                    connection = listener.accept()[0]
-                    self.held.append(connection)
-                    connection.settimeout(0.2)
-                    connection.recv(65536)
-                    connection.sendall(reply)
-
-        with socket.create_server(("127.0.0.1", self.port)) as listener:
-            listener.settimeout(0.1)
-            thread = threading.Thread(target=serve)
-            thread.start()
-            try:
-                yield
-            finally:
-                is_over.set()
-                thread.join()
-
+from built_server import FIRST_PORT, Server, ordinary_task
+from screens import NO_COPY, OFFLINE, READY, SIGN_IN, UNABLE, counts, notice, sign_in
 
 BAD_GATEWAY = b"HTTP/1.1 502 Bad Gateway\r\nContent-Length: 4\r\nConnection: close\r\n\r\nOops"
 SILENCE = b""
-
-
-def sign_in(tab, name, then=READY):
-    tab.wait_for(SIGN_IN)
-    tab.type("email", f"{name}@example.com")
-    tab.type("password", PASSWORD)
-    tab.click("Sign in")
-    tab.wait_for(then, 30)
 
 
 def open_in_time(browser, url, words):
@@ -112,14 +19,6 @@ def open_in_time(browser, url, words):
     took = time.monotonic() - began
     assert took < 10, f"{url} took {took:.1f} seconds"
     return tab
-
-
-def counts(tab):
-    return [int(it) for it in tab.texts(".counts strong")]
-
-
-def notice(tab):
-    return tab.texts(".offline-notice strong")
 
 
 def stored_copies(tab):
@@ -287,16 +186,12 @@ def a_browser_that_has_lost_the_page_is_not_ready(server):
 
 
 def play(story, port):
-    with Server(port) as server:
+    with Server(port, others=["rae", "sam"]) as server:
         story(server)
 
 
 if __name__ == "__main__":
-    if not chromium.find():
-        with open(os.environ["SKIP_FILE"], "w") as reason:
-            reason.write("Chromium isn't installed")
-        raise SystemExit
-
+    chromium.skip_script_if_missing()
     stories = [
         a_restarted_browser_opens_the_copy_until_the_server_is_back,
         a_frozen_tab_wakes_to_the_newer_copy_and_its_time,
@@ -305,6 +200,5 @@ if __name__ == "__main__":
         a_full_browser_keeps_its_last_copy_and_its_ticks,
         a_browser_that_has_lost_the_page_is_not_ready,
     ]
-    first_port = int(os.environ["PORT"])
     with concurrent.futures.ThreadPoolExecutor(len(stories)) as threads:
-        list(threads.map(play, stories, range(first_port, first_port + len(stories))))
+        list(threads.map(play, stories, range(FIRST_PORT, FIRST_PORT + len(stories))))

@@ -1,10 +1,10 @@
 #!/usr/bin/env python3
 """Removes the example in one Chromium, stops the server, and opens a reader's copy in another."""
-import os
 import time
 
 import chromium
-from no_server import OFFLINE, Server, counts, notice, sign_in
+from built_server import Server
+from screens import OFFLINE, counts, notice, sign_in
 
 
 def a_copy_follows_the_removal_of_the_example(server):
@@ -39,10 +39,6 @@ def a_copy_follows_the_removal_of_the_example(server):
 
 
 if __name__ == "__main__":
-    if not chromium.find():
-        with open(os.environ["SKIP_FILE"], "w") as reason:
-            reason.write("Chromium isn't installed")
-        raise SystemExit
-
-    with Server(int(os.environ["PORT"])) as server:
+    chromium.skip_script_if_missing()
+    with Server(others=["rae"]) as server:
         a_copy_follows_the_removal_of_the_example(server)
