@@ -1,12 +1,9 @@
 import test_tabs { open_tab }
-import server/scenarios { Reply, anonymous, checkpoint }
+import server/scenarios { anonymous, checkpoint, wait }
 import ./main { play }
-import ./helpers/accounts { invited, mailed_code }
+import ./people
+import ./helpers/accounts { invited, signed_in }
 import ./helpers/tabs { sign_in_by_form }
-
-fn post_join(name: Str, code: Text?) -> Reply {
-  anonymous().post_call(Server.account.join(name, "{name}@example.com", "a-password", code))
-}
 
 test "signing in takes the right password, which its owner can change" with scenarios, test_tabs {
   play(() => {
@@ -22,13 +19,18 @@ test "signing in takes the right password, which its owner can change" with scen
   })
 }
 
-test "nobody joins without the code that was mailed to their address" with scenarios {
+test "a stranger is told to ask for an invitation, and can't join" with scenarios, test_tabs {
+  code: Text? = each(none, "k7qm-2x9d-ht4b")
   play(() => {
-    since = checkpoint()
-    _ = post_join("ann", none)
-    code = if anyone_may_join { mailed_code("ann", since) } else { "" }
-    refusal = if anyone_may_join { "That code is wrong" } else { "You need an invitation" }
-    expect post_join("bo", code).contains(refusal)
+    (admin, tab, since) = (signed_in("admin"), open_tab("/"), checkpoint())
+    expect tab.is_visible("No account? Ask an admin to invite you.")
+    expect not tab.is_visible("Create an account")
+
+    reply = anonymous().post_call(Server.account.join("bo", "bo@example.com", "a-password", code))
+    expect reply.status() == 403 and reply.contains("You need an invitation to join.")
+    wait(1m)
+    expect since.outgoing_calls("MAIL").is_empty()
+    expect admin.send(Server.people.list()).map(it => it.name) == ["Admin"]
     expect anonymous().send(Server.account.sign_in("bo@example.com", "a-password")) fails _
   })
 }

@@ -5,11 +5,11 @@ import ./account
 import ./main { play }
 import ./people
 import ./routine_tasks
-import ./twin_names { saved_with_twins }
 import ./helpers/accounts { invited, signed_in }
 import ./helpers/contents {
   add_department, as_written, contents_for, department_named, editor_of, set_editors,
 }
+import ./helpers/twins { saved_with_twins }
 
 with scenarios
 

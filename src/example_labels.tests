@@ -12,7 +12,7 @@ import ./helpers/contents {
   add_system, as_seen, as_written, editor_of, save_system, still_correct, system_named, task_named,
   with_example,
 }
-import ./helpers/tabs { pick }
+import ./helpers/tabs { open_task, pick, press, reader_tab }
 
 with scenarios, test_tabs
 
@@ -67,6 +67,24 @@ test "an example system can be removed, unless someone has saved it as real sinc
 
     reply = admin.post_call(Server.systems.remove(Seen.of(seen)))
     expect if is_saved { reply.contains("changed_elsewhere") } else { reply.status() == 200 }
+  })
+}
+
+test "Still correct takes the label off its task alone, which then keeps its systems" {
+  play(() => {
+    admin = with_example()
+    press(open_task(admin, "Reach a porter"), "Still correct")
+    tab = reader_tab("rae")
+    expect tab.count(css(".tick .example", text: "Example")) == 20
+    for screen in ["Binder", "Paper copy"] {
+      press(tab, screen)
+      expect tab.count(css("article .badge", text: "Example")) == 9
+      expect tab.texts(css("article:not(:has(.badge)) h3")) == ["Reach a porter"]
+    }
+
+    office = admin.open_tab("/departments")
+    office.click("Remove the example")
+    expect office.has_text(css("dialog"), "9 tasks and 11 systems will go.")
   })
 }
 

@@ -85,6 +85,25 @@ test "the question names the latest systems of its own choice, however it came t
   })
 }
 
+test "a question that's overtaken goes, and the next Save asks about all that has been added" {
+  play(() => {
+    (ada, bo) = two_editors()
+    tab = edit_porter_task(ada)
+    pick_for(tab, 3, "Elevators")
+    save_porter_task(bo, (edit task) => task.workarounds[2].needs.push("wifi"))
+    press(tab, "Save")
+    expect tab.is_visible("Keep mine")
+
+    save_porter_task(bo, (edit task) => task.workarounds[2].needs.push("tubes"))
+    expect not tab.is_visible("Keep mine")
+    press(tab, "Save")
+    expect porter_task(bo).workarounds[2].needs == ["radios", "wifi", "tubes"]
+    expect questions(tab).contains(
+      "Their version needs Two-way radios, Wi-Fi, and Pneumatic tubes. Keep mine would take off Wi-Fi and Pneumatic tubes, and add Elevators."
+    )
+  })
+}
+
 test "two questions stay with their own choices when those change places" {
   play(() => {
     admin = with_example()

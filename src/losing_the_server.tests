@@ -3,8 +3,10 @@ import test_tabs { css }
 import server/scenarios { becomes_true, kill, move_clock, start, wait }
 import ./main { play }
 import ./helpers/contents { add_system, with_example }
-import ./helpers/tabs { Cut, counts, cut_off, notice, pick_for, press, reader_tab }
-import ./helpers/two_editors { edit_porter_task, porter_task }
+import ./helpers/tabs {
+  Cut, counts, cut_off, notice, pick_for, press, reader_tab, reload_offline, signed_in_tab,
+}
+import ./helpers/two_editors { edit_porter_task, porter_task, two_editors }
 
 with scenarios, test_tabs
 
@@ -102,5 +104,23 @@ test "however the server is lost, the time is never late, nor over five minutes 
     if cut is :dead_server { start([]) } else { tab.set_network(:ok) }
     expect becomes_true(1m, () => notice(tab) == [])
     expect tab.has_text(css("hgroup"), "Paper copy of Mar 3, 2027.")
+  })
+}
+
+test "an open binder keeps New task as its server stops, and a reloaded one waits for the server" {
+  set_time_limit(2m)
+  play(() => {
+    (_, tab) = (two_editors(), signed_in_tab("ada", "/tasks"))
+    kill()
+    expect becomes_true(1m, () => notice(tab) == ["Offline copy, as of Mar 1, 2027, 9:00 AM."])
+    expect tab.is_visible("New task")
+
+    reload_offline(tab)
+    expect notice(tab).size == 1 and tab.is_visible("Reach a porter")
+    expect not tab.is_visible("New task")
+
+    start([])
+    tab.set_network(:ok)
+    expect becomes_true(1m, () => tab.is_visible("New task") and notice(tab) == [])
   })
 }

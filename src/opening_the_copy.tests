@@ -49,6 +49,30 @@ test "a reader who only ever opened Review has the binder, her ticks and every s
   })
 }
 
+// This is written out, so that it stays as the releases so far have stored it.
+const earlier_copy = `
+  {"contents":{
+  "systems":[{"id":"fax","is_example":true,
+    "details":{"name":"Fax","kind":"operations","note":"","relies_on":[]}}],
+  "departments":[{"id":"wards","name":"Wards","editor_names":["Eve"]}],
+  "tasks":[{"id":"tea","department_id":"wards","checked":null,"details":{"title":"Order tea",
+    "workarounds":[{"id":"1","title":"Fax the kitchen","steps":"","needs":["fax"]}]}}]
+  },"as_of":"2027-02-27T14:30:00.081062Z","reader_name":"Ada","is_admin":true}
+  `
+
+test "a copy that an earlier release stored opens, with its time, its labels and its reader's bar" {
+  play(() => {
+    tab = signed_in_tab("admin")
+    tab.set_network(:offline)
+    tab.store_file("binder", earlier_copy.bytes)
+    reload_offline(tab)
+    expect notice(tab) == ["Offline copy, as of Feb 27, 2027, 2:30 PM."]
+    expect offered(tab, "Order tea") == "Fax the kitchen"
+    expect tab.count(css("article .badge, .tick .example", text: "Example")) == 2
+    expect tab.texts(css(".account-name")) == ["Ada"] and tab.is_visible("People")
+  })
+}
+
 test "the paper copy prints the copy's time, and not the day that it's printed" {
   play(() => {
     (_, tab) = (with_example(), reader_tab("rae", "/paper"))

@@ -1,12 +1,12 @@
 // Nobody is shown another account's copy or ticks, or a copy after signing out.
 import test_tabs { BrowserTab, css }
-import server/scenarios { becomes_true, kill, wait }
+import server/scenarios { becomes_true, checkpoint, kill, wait }
 import ./main { play }
 import ./people
-import ./helpers/accounts { invited, sign_in_on_20_browsers }
+import ./helpers/accounts { invited, mailed_code, sign_in_on_20_browsers }
 import ./helpers/contents { with_example }
 import ./helpers/tabs {
-  counts, notice, opened, reader_tab, reload_offline, shows_nothing_of_the_binder,
+  counts, notice, opened, press, reader_tab, reload_offline, shows_nothing_of_the_binder,
   shows_only_the_sign_in, sign_in_by_form, sign_out, signed_in_tab,
 }
 
@@ -126,6 +126,21 @@ test "the next person to sign in isn't shown the last one's copy" {
     sign_in_by_form(tab, "rae", "a-password")
     wait(10s)
     expect counts(tab) == ["10", "0", "0"]
+    reload_offline(tab)
+    expect has_no_copy(tab)
+  })
+}
+
+test "accepting an invitation at a reader's computer signs her out, which erases her copy" {
+  play(() => {
+    (admin, tab, since) = (with_example(), reader_tab("rae"), checkpoint())
+    expect tab.stored_file("binder") is not none
+    admin.send(Server.people.invite("sam", "sam@example.com", :reader))
+    tab.visit("/reset#{mailed_code("sam", since)}")
+    tab.type("Password", "a-password")
+    for button in ["Set password", "Sign in with it"] { press(tab, button) }
+    expect shows_only_the_sign_in(tab)
+    kill()
     reload_offline(tab)
     expect has_no_copy(tab)
   })

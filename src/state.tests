@@ -1,8 +1,9 @@
 // These tests break each rule in `State.rules` on purpose. The mutations never do, so nothing else
 // would notice if a rule were weakened or removed.
 import ../share/model { Workaround }
-import ../share/wording { Name }
+import ../share/wording { Name, Title }
 import ./helpers/contents { task_details }
+import ./helpers/twins { saved_with_twins }
 
 fn system(name: Name, relies_on: List<Text> = []) -> SavedSystem {
   SavedSystem { details: SystemDetails { name, kind: :infrastructure, relies_on } }
@@ -193,4 +194,12 @@ test "no system, department or task of a department is given a name that another
   })
 
   expect broken == "a new name isn't the same as another"
+}
+
+test "a twin that's already saved may keep its name, but not respell it" {
+  keeps_it = each(true, false)
+  title: Title = if keeps_it { "Reach  a porter" } else { "REACH A PORTER" }
+  edited = SavedTask { ..task("first", checked_by("ada")), details: task_details(title, ["first"]) }
+  broken = broken_rule(saved_with_twins(), "ada", :admin, it => it.tasks.put("second", edited))
+  expect if keeps_it { broken is none } else { broken == "a new name isn't the same as another" }
 }

@@ -11,13 +11,14 @@ import ./departments { DepartmentDetails }
 import ./main { play }
 import ./roles { Role }
 import ./routine_tasks
-import ./state { SavedDepartment, SavedSystem, SavedTask, State }
+import ./state { State }
 import ./systems
 import ./helpers/accounts { invited }
 import ./helpers/contents {
   add_department, add_system, as_written, department_named, save_system, system_details,
-  task_details, with_example,
+  system_named, with_example,
 }
+import ./helpers/twins { saved_with_twins }
 
 with scenarios
 
@@ -41,6 +42,20 @@ test "a stray space makes no second task in a department, and no second departme
     _ = add_department("Main theatres")
     expect add_department("Main  theatres") fails e
       and e.message == "There's already a department with that name."
+  })
+}
+
+test "a name is only compared with others of its kind, and is free again once it's removed" {
+  play(() => {
+    admin = with_example()
+    expect add_department("Pagers") succeeds
+    id = add_system(admin, "Ward fax")
+    save_system(admin, "Ward fax", it => it.name = "WARD  FAX")
+    expect system_named(admin, "WARD  FAX").id == id
+    expect add_system(admin, "ward fax", ["gone"]) fails e
+      and e.message == "There's already a system with that name."
+    admin.send(Server.systems.remove(Seen.of(system_named(admin, "WARD  FAX"))))
+    expect add_system(admin, "ward fax") succeeds
   })
 }
 
@@ -113,20 +128,6 @@ test "however a name is respelled, only its own row may have it, and any other n
       expect give_name(admin, kind, none, "", unlike) succeeds
     }
   })
-}
-
-// A scene's server can't be made to save twins any more, so this is the state that it would open.
-pub fn saved_with_twins() -> State {
-  var db = State {}
-  for (id, gap) in [("first", " "), ("second", "  ")] {
-    db.systems.insert(id, SavedSystem { details: system_details(Name("Desk{gap}phones")) })
-    details = DepartmentDetails { name: Name("Main{gap}theatres"), editors: ["ada"] }
-    db.departments.insert(id, SavedDepartment { details })
-    task = task_details(Title("Reach{gap}a porter"))
-    db.tasks.insert(id, SavedTask { department_id: "first", details: task, checked: none })
-  }
-
-  db
 }
 
 // Makes a change to those as an admin would, and fails if the mutation or a rule refuses it.

@@ -1,10 +1,11 @@
 // An editor who comes back to an unsaved task has all of it, or is told what's missing.
+import test_server
 import test_tabs { BrowserTab }
-import server/scenarios { kill, start, wait }
+import server/scenarios { becomes_true, kill, start, wait }
 import ../share/written_task { WrittenTask }
 import ./main { play }
 import ./helpers/contents { with_example }
-import ./helpers/tabs { pick_for, press }
+import ./helpers/tabs { counts, notice, pick_for, press, signed_in_tab }
 import ./helpers/two_editors {
   Change, edit_porter_task, make, make_as_bo, porter_task, save_keeping_mine, save_porter_task,
   two_editors,
@@ -222,5 +223,31 @@ test "a lost pick names its choice as the form numbers it, however often she had
     wait(2s)
     expect lost(again).contains("Wi-Fi picked for choice 3, “Radio the porters' lodge”")
     expect lost(again).contains("“Book on a ward smartphone” removed")
+  })
+}
+
+test "a tick and an unsaved pick outlast a restart, and a page that's opened from the copy" {
+  set_time_limit(2m)
+  play(() => {
+    ((_, bo), tab) = (two_editors(), signed_in_tab("ada"))
+    tab.click("Hospital network")
+    come_back(tab)
+    pick_for(tab, 3, "Wi-Fi")
+    press(tab, "Binder")
+    kill()
+    start([])
+
+    tab.set_network(:lost_request(test_server.every_time), only: "/_calls/")
+    tab.reload()
+    wait(5s)
+    expect notice(tab).size == 1 and tab.is_checked("Hospital network")
+    expect counts(tab) == ["2", "6", "2"]
+
+    tab.set_network(:ok)
+    expect becomes_true(1m, () => notice(tab) == [])
+    come_back(tab)
+    expect tab.is_visible("Remove: Wi-Fi")
+    press(tab, "Save")
+    expect porter_task(bo).workarounds[2].needs == ["radios", "wifi"]
   })
 }
