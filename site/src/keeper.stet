@@ -4,7 +4,7 @@ import tab
 import ../../share/model { Binder }
 import ../../src/account { Me }
 import ../../src/binder
-import ./offline_copy { OfflineCopy }
+import ./offline_copy { Snapshot }
 import ./source
 import ./stored_page { PageState }
 
@@ -17,14 +17,14 @@ const renew_after = 2m
 // A lost server has to be noticed within a minute, and a query waits half of that for a silent one.
 const check_after = 15s
 
-fn copy_of(contents: Binder, me: Me, as_of: Moment) -> OfflineCopy {
-  OfflineCopy { contents, as_of, reader_name: me.name, is_admin: me.is_admin }
+fn copy_of(contents: Binder, me: Me, as_of: Moment) -> Snapshot {
+  source.Answer(contents, me, as_of).snapshot
 }
 
 // A time in the future means that the clock has been put right since.
 fn is_within(age: Duration, then: Moment, now: Moment) -> Bool { then <= now < then + age }
 
-fn is_up_to_date(stored: OfflineCopy?, contents: Binder, me: Me, now: Moment) -> Bool {
+fn is_up_to_date(stored: Snapshot?, contents: Binder, me: Me, now: Moment) -> Bool {
   stored is some(it)
     and it == copy_of(contents, me, it.as_of)
     and is_within(renew_after, it.as_of, now)
@@ -42,11 +42,14 @@ pub view Keeper() {
     run while not Server.session_ended
 
     loop {
-      heard = source.answer?.contents
+      heard = source.answer?.snapshot.contents
       await update()
       await sleep(1s)
       @page = await stored_page.state()
-      await race(() => await sleep(pause - 1s), () => await until source.answer?.contents != heard)
+      await race(
+        () => await sleep(pause - 1s),
+        () => await until source.answer?.snapshot.contents != heard,
+      )
     }
   }
 }

@@ -29,9 +29,9 @@ pub view Layout(children: view()) {
 pub view Shell(children: view()) in Layout {
   <source.Follow/>
 
-  // One arm draws them all, so that a screen keeps its search as the server goes and comes back.
+  // The copy has no arm of its own, so a screen keeps its search as the server goes and comes back.
   match source.current {
-    :server(_) | :cut_off(_) | :offline(_) => <Frame>children()</Frame>
+    :binder(_) => <Frame>children()</Frame>
     :signed_out => <Refused error={calls.refusal(:signed_out)}/>
     :nothing => <NoCopy/>
     :waiting => {}
@@ -39,8 +39,6 @@ pub view Shell(children: view()) in Layout {
 }
 
 view Frame(children: view()) {
-  live has_admin_links = source.offline?.is_admin else source.me.is_admin
-
   <Keeper/>
   <div class="shell">
     <header>
@@ -50,7 +48,7 @@ view Frame(children: view()) {
         <NavLink to="/tasks" icon={icons.clipboard_list} label="Tasks"/>
         <NavLink to="/review" icon={icons.shield_alert} label="Review"/>
         <NavLink to="/systems" icon={icons.network} label="Systems"/>
-        if @has_admin_links {
+        if source.has_admin_links {
           <NavLink to="/departments" icon={icons.building_2} label="Departments"/>
           <NavLink to="/people" icon={icons.users} label="People"/>
         }

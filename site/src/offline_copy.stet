@@ -6,15 +6,16 @@ import json { Json }
 import page
 import ../../share/model { Binder }
 
-// The server had `contents` at `as_of` or just after. The rest is for drawing the bar.
-pub data OfflineCopy { contents: Binder, as_of: Moment, reader_name: Text, is_admin: Bool }
+// A binder with its time, whether it has just come from the server or was stored. The server had
+// `contents` at `as_of` or later. The rest is for drawing the bar, and gives no right.
+pub data Snapshot { contents: Binder, as_of: Moment, reader_name: Text, is_admin: Bool }
 
-pub OfflineCopy is Json { is_saved = true }
+pub Snapshot is Json { is_saved = true }
 
 const file_key = "binder"
 
 // The copy, as this tab last read or wrote it.
-pub var stored: OfflineCopy? = none
+pub var stored: Snapshot? = none
 
 // Each write names its file afresh, so a tab can tell if there's been one without reading it all.
 var stored_name: Text? = none
@@ -26,7 +27,7 @@ pub fn load() -> Bool {
     :missing => (@stored, @stored_name) = (none, none)
     :found(file) => if @stored_name != Files.name(file) {
       text = await Files.read_text(file)
-      @stored = if text is some(whole) { json.try_decode<OfflineCopy>(whole) } else { none }
+      @stored = if text is some(whole) { json.try_decode<Snapshot>(whole) } else { none }
       @stored_name = Files.name(file)
     }
   }
@@ -37,14 +38,14 @@ pub fn load() -> Bool {
 // `fresh` has to have been asked for since the last `load`. It's then at least as new as what that
 // found, whatever the clock says. If another tab has written since, either may be the newer, so
 // this leaves theirs. It returns false if the browser refuses, and so neither was written.
-pub fn replace_with(fresh: OfflineCopy) -> Bool {
+pub fn replace_with(fresh: Snapshot) -> Bool {
   if not navigator.supports("locks") { return false }
   before = @stored_name
   _ = await navigator.locks.request(file_key, _ => await write_unless_overtaken(fresh)) catch _ {}
   @stored_name != before
 }
 
-fn write_unless_overtaken(fresh: OfflineCopy) {
+fn write_unless_overtaken(fresh: Snapshot) {
   expected = @stored_name
   if not await load() or @stored_name != expected { return }
 

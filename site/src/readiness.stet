@@ -2,7 +2,7 @@
 import icons { Icon }
 import ../../share/model { Binder }
 import ./keeper
-import ./offline_copy { OfflineCopy }
+import ./offline_copy { Snapshot }
 import ./source
 import ./stored_page { PageState }
 
@@ -11,7 +11,7 @@ type Readiness = ready | unsure | binder_refused | page_refused
 // `current` is the server's binder, or none while the server can't be heard.
 fn readiness_of(
   current: Binder?,
-  stored: OfflineCopy?,
+  stored: Snapshot?,
   is_refused: Bool,
   page: PageState,
 ) -> Readiness {

@@ -7,12 +7,7 @@ test "a device is only ready while it has both the page and the very binder that
     departments: [Department { id: "1", name: "Wards", editor_names: [] }],
   }
 
-  stored = OfflineCopy {
-    contents: before,
-    as_of: Moment.epoch(),
-    reader_name: "Rae",
-    is_admin: false,
-  }
+  stored = Snapshot { contents: before, as_of: Moment.epoch(), reader_name: "Rae", is_admin: false }
 
   expect readiness_of(before, stored, false, :stored) is :ready
   expect readiness_of(after, stored, false, :stored) is :unsure

@@ -3,19 +3,16 @@
 import ../../share/model { Binder }
 import ../../src/account { Me }
 import ../../src/binder
-import ./offline_copy { OfflineCopy }
+import ./offline_copy { Snapshot }
 
-// The server had `contents` at `as_of` or later.
-pub data Answer { contents: Binder, me: Me, as_of: Moment }
+// What the server last said. Only this gives any right, since a copy doesn't store `me`.
+pub data Answer { snapshot: Snapshot, me: Me }
 
-// `cut_off` is for a page that has lost its server, and `offline` for one that has never had it.
-pub type Source =
-  | server(Answer)
-  | cut_off(Answer)
-  | offline(OfflineCopy)
-  | signed_out
-  | waiting
-  | nothing
+pub fn Answer.new(contents: Binder, me: Me, as_of: Moment) -> Answer {
+  Answer { snapshot: Snapshot { contents, as_of, reader_name: me.name, is_admin: me.is_admin }, me }
+}
+
+pub type Source = binder(Snapshot) | signed_out | waiting | nothing
 
 // How long the page has gone without an answer since it opened.
 type Delay = brief | long | too_long
@@ -23,83 +20,65 @@ type Delay = brief | long | too_long
 fn choose(
   answer: Answer?,
   is_cut_off: Bool,
-  stored: OfflineCopy?,
+  stored: Snapshot?,
   is_signed_out: Bool,
   delay: Delay,
 ) -> Source {
-  claim (result is :server(_) | :cut_off(_)) == (answer is not none)
-  claim (result is :server(_)) == (answer is not none and not is_cut_off)
-  claim if result is :server(it) { answer == it }
+  claim if answer is some(own) and not is_cut_off { result == :binder(own.snapshot) }
 
   // With no server, neither binder on the device is newer than the one shown, which has its own
   // time.
-  claim if result is :cut_off(shown) and answer is some(own) {
-    shown.me == own.me
-      and shown.as_of >= own.as_of
-      and (is_signed_out or stored is not some(it) or shown.as_of >= it.as_of)
-      and (shown == own
-        or (stored?.contents == shown.contents
-          and stored?.as_of == shown.as_of
-          and not is_signed_out))
+  claim if answer is some(own) and is_cut_off {
+    result is :binder(it)
+      and it.as_of >= own.snapshot.as_of
+      and (is_signed_out or stored is not some(other) or it.as_of >= other.as_of)
+      and (it == own.snapshot or (stored == it and not is_signed_out))
   }
 
-  claim if result is :offline(it) { stored == it and not is_signed_out }
+  claim if answer is none and result is :binder(it) { stored == it and not is_signed_out }
 
   // Nobody is left waiting, or sent to the paper copy, while there's a copy that they may see.
-  claim if answer is none and stored is not none and not is_signed_out and delay is not :brief {
-    result is :offline(_)
-  }
+  claim if stored is not none and not is_signed_out and delay is not :brief { result is :binder(_) }
 
   if answer is some(own) {
-    if not is_cut_off { return :server(own) }
-
     // Another tab may have stored a newer binder while this one slept.
-    if stored is some(it) and it.as_of > own.as_of and not is_signed_out {
-      return :cut_off(Answer { ..own, contents: it.contents, as_of: it.as_of })
+    if is_cut_off and not is_signed_out and stored is some(it) and it.as_of > own.snapshot.as_of {
+      return :binder(it)
     }
 
-    return :cut_off(own)
+    return :binder(own.snapshot)
   }
 
   if is_signed_out { return :signed_out }
-  if stored is some(it) and delay is not :brief { return :offline(it) }
+  if stored is some(it) and delay is not :brief { return :binder(it) }
   if delay is :too_long { :nothing } else { :waiting }
 }
 
 // `Shell` draws no screen unless there's a binder, so the blank one is never seen.
 fn contents_of(shown: Source) -> Binder {
-  claim if shown is :server(it) { result == it.contents }
-  claim if shown is :cut_off(it) { result == it.contents }
-  claim if shown is :offline(it) { result == it.contents }
+  claim if shown is :binder(it) { result == it.contents }
 
-  match shown {
-    :server(it) | :cut_off(it) => it.contents
-    :offline(it) => it.contents
-    else => Binder { systems: [], departments: [], tasks: [] }
-  }
+  if shown is :binder(it) { return it.contents }
+  Binder { systems: [], departments: [], tasks: [] }
 }
 
 // When those contents were last known to be current.
 fn time_of(shown: Source) -> Moment? {
-  claim if shown is :server(it) { result == it.as_of }
-  claim if shown is :cut_off(it) { result == it.as_of }
-  claim if shown is :offline(it) { result == it.as_of }
+  claim if shown is :binder(it) { result == it.as_of }
 
-  match shown {
-    :server(it) | :cut_off(it) => it.as_of
-    :offline(it) => it.as_of
-    else => none
-  }
+  if shown is :binder(it) { it.as_of } else { none }
 }
 
 // The screens only offer the changes that this allows. Losing the server takes none away, since
 // that would close the forms that are open.
-fn me_of(shown: Source) -> Me {
-  claim shown is :server(_) | :cut_off(_)
-    or (result.edits.is_empty() and not result.may_record_systems and not result.is_admin)
+fn me_of(answer: Answer?, shown: Source) -> Me {
+  claim if answer is some(own) { result == own.me }
+  claim if answer is none {
+    result.edits.is_empty() and not result.may_record_systems and not result.is_admin
+  }
 
-  if shown is :server(it) | :cut_off(it) { return it.me }
-  name = if shown is :offline(it) { copy it.reader_name } else { "" }
+  if answer is some(own) { return own.me }
+  name = if shown is :binder(it) { copy it.reader_name } else { "" }
   Me { name, edits: [], may_record_systems: false, is_admin: false }
 }
 
@@ -113,11 +92,13 @@ pub live current =
   choose(@answer, @is_cut_off, offline_copy.stored, @was_refused or Server.session_ended, @delay)
 
 pub live contents = contents_of(@current)
-pub live me = me_of(@current)
+pub live me = me_of(@answer, @current)
 pub live as_of = time_of(@current)
 pub live has_answer = @answer is not none
-pub live is_connected = @current is :server(_)
-pub live offline: OfflineCopy? = if @current is :offline(it) { it } else { none }
+pub live is_connected = @has_answer and not @is_cut_off
+
+// An admin's bar keeps its links in a copy, though their screens need the server.
+pub live has_admin_links = @answer?.me.is_admin else (@current is :binder(it) and it.is_admin)
 
 // This lasts until `confirm` works, so that a page which is behind keeps its notice.
 pub fn note_no_answer() { @is_cut_off = true }
@@ -125,14 +106,14 @@ pub fn note_no_answer() { @is_cut_off = true }
 // Takes what the server said when it was asked at `asked_at`. Returns false if the page has
 // something else, and so isn't known to be current.
 pub fn confirm(contents: Binder, me: Me, asked_at: Moment) -> Bool {
-  if @answer?.contents != contents or @answer?.me != me { return false }
-  (@answer, @is_cut_off) = (Answer { contents, me, as_of: asked_at }, false)
+  if @answer?.snapshot.contents != contents or @answer?.me != me { return false }
+  (@answer, @is_cut_off) = (Answer(contents, me, asked_at), false)
   true
 }
 
 // When this tab or another last found the server to have the binder that's in `answer`.
 fn last_confirmed() -> Moment? {
-  own = try @answer
+  own = try @answer?.snapshot
   if offline_copy.stored is some(it) and it.contents == own.contents {
     return max(own.as_of, it.as_of)
   }
@@ -153,7 +134,7 @@ pub view Follow() {
     restart on @asked_contents, @asked_me
 
     if @asked_contents is some(contents) and @asked_me is some(me) {
-      @answer = Answer { contents, me, as_of: last_confirmed() else @first_asked }
+      @answer = Answer(contents, me, last_confirmed() else @first_asked)
     }
   }
 
