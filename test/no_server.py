@@ -176,13 +176,24 @@ def a_full_browser_keeps_its_last_copy_and_its_ticks(server):
             assert len(sam.texts(".tick")) == 200 and counts(sam) == [600, 0, 0]
 
 
-def a_browser_that_has_lost_the_page_is_not_ready(server):
+def a_browser_that_has_lost_the_page_or_its_storage_is_not_ready(server):
     with server.browser("rae") as browser:
         tab = browser.open(server.url)
         sign_in(tab, "rae")
         tab.run("caches.keys().then(names => Promise.all(names.map(it => caches.delete(it))))")
         tab.wait_for(UNABLE)
         assert READY not in tab.text()
+
+    # With no copy to keep, it still has to notice that the server has gone.
+    with server.browser("sam") as browser:
+        tab = browser.open("about:blank")
+        tab.send("Page.enable")
+        blocking = "indexedDB.open = () => { throw new DOMException('blocked', 'SecurityError') }"
+        tab.send("Page.addScriptToEvaluateOnNewDocument", source=blocking)
+        tab.visit(server.url)
+        sign_in(tab, "sam", then="Its storage may be full or blocked")
+        server.stop()
+        tab.wait_for(OFFLINE, 60)
 
 
 def play(story, port):
@@ -198,7 +209,7 @@ if __name__ == "__main__":
         an_open_binder_gives_its_time_within_a_minute_of_a_silent_server,
         a_copy_is_erased_by_a_sign_out_and_by_another_sign_in,
         a_full_browser_keeps_its_last_copy_and_its_ticks,
-        a_browser_that_has_lost_the_page_is_not_ready,
+        a_browser_that_has_lost_the_page_or_its_storage_is_not_ready,
     ]
     with concurrent.futures.ThreadPoolExecutor(len(stories)) as threads:
         list(threads.map(play, stories, range(FIRST_PORT, FIRST_PORT + len(stories))))

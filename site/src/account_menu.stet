@@ -2,8 +2,7 @@
 import avatar { Avatar }
 import widgets/dialog
 import widgets/menus
-import ../../src/account
-import ./source
+import ./server_check
 
 pub view AccountMenu(name: Str) {
   var is_warning = false
@@ -12,7 +11,7 @@ pub view AccountMenu(name: Str) {
   action sign_out() {
     skip if running
 
-    if await is_server_there() { Server.sign_out("/") } else { @is_warning = true }
+    if await server_check.answers_promptly() { Server.sign_out("/") } else { @is_warning = true }
   }
 
   <menus.Menu class="ghost" aria-label="Account">
@@ -35,19 +34,4 @@ pub view AccountMenu(name: Str) {
       </footer>
     </dialog.AlertDialog>
   }
-}
-
-// An open binder may not have noticed yet that its server has gone, so this asks.
-fn is_server_there() -> Bool {
-  source.has_answer
-    and await race(
-      () => {
-        _ = await Server.account.me() catch error { return error.kind is :signed_out }
-        true
-      },
-      () => {
-        await sleep(1500ms)
-        false
-      },
-    )
 }

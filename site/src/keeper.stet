@@ -1,10 +1,6 @@
-// Keeps this browser's copy of the binder current, and finds out whether the server is there.
-import notices
-import tab
-import ../../share/model { Binder }
-import ../../src/account { Me }
-import ../../src/binder
+// Keeps this browser's copy of the binder current, and has the server checked as it goes.
 import ./offline_copy { Snapshot }
+import ./server_check
 import ./source
 import ./stored_page { PageState }
 
@@ -14,27 +10,9 @@ const pause = 4s
 // The copy's time may be five minutes early, and a browser may hold up a hidden tab for one.
 const renew_after = 2m
 
-// A lost server has to be noticed within a minute, and a query waits half of that for a silent one.
-const check_after = 15s
-
-fn copy_of(contents: Binder, me: Me, as_of: Moment) -> Snapshot {
-  source.Answer(contents, me, as_of).snapshot
-}
-
-// A time in the future means that the clock has been put right since.
-fn is_within(age: Duration, then: Moment, now: Moment) -> Bool { then <= now < then + age }
-
-fn is_up_to_date(stored: Snapshot?, contents: Binder, me: Me, now: Moment) -> Bool {
-  stored is some(it)
-    and it == copy_of(contents, me, it.as_of)
-    and is_within(renew_after, it.as_of, now)
-}
-
-// Whether the browser refused the copy in the last round.
-pub var is_refused = false
+// Whether the browser failed to read or write the copy in the last round.
+pub var has_storage_failed = false
 pub var page = PageState.on_its_way
-
-pub live is_hearing = source.is_connected and not notices.all.any(it => it.kind is :out_of_date)
 
 // Does its work for as long as it's drawn.
 pub view Keeper() {
@@ -43,7 +21,7 @@ pub view Keeper() {
 
     loop {
       heard = source.answer?.snapshot.contents
-      await update()
+      if await offline_copy.load() { await update_copy() } else { await go_without_copy() }
       await sleep(1s)
       @page = await stored_page.state()
       await race(
@@ -55,33 +33,28 @@ pub view Keeper() {
 }
 
 // What's on the screen only says when to ask. It's never stored, since it may have fallen behind.
-fn update() {
-  can_store = await offline_copy.load()
-  if not can_store { @is_refused = true }
-
-  // A hidden tab isn't told of changes.
-  asked_at = Clock.now()
-  is_current = tab.visible
-    and @is_hearing
-    and source.as_of is some(it)
-    and is_within(check_after, it, asked_at)
-  if is_current and not can_store { return }
-  if is_current and is_up_to_date(offline_copy.stored, source.contents, source.me, asked_at) {
-    @is_refused = false
+fn update_copy() {
+  if not server_check.is_due()
+      and source.answer is some(own)
+      and is_stored(own.snapshot, Clock.now()) {
+    @has_storage_failed = false
     return
   }
 
-  (contents, me) = await all(
-    () => await Server.binder.contents(),
-    () => await Server.account.me(),
-  ) catch error {
-    if error.kind is not :signed_out { source.note_no_answer() }
-    return
-  }
+  fresh = await server_check.check() else return
+  is_kept = is_stored(fresh, fresh.as_of) or await offline_copy.replace_with(fresh)
+  @has_storage_failed = not is_kept
+}
 
-  if not source.confirm(contents, me, asked_at) { Server.refresh() }
-  if not can_store { return }
-  is_kept = is_up_to_date(offline_copy.stored, contents, me, asked_at)
-    or await offline_copy.replace_with(copy_of(contents, me, asked_at))
-  @is_refused = not is_kept
+// A browser that can't store anything still has to notice an outage.
+fn go_without_copy() {
+  @has_storage_failed = true
+  if server_check.is_due() { _ = await server_check.check() }
+}
+
+// Whether the copy is the same but for its time, and that doesn't need renewing yet.
+fn is_stored(snapshot: Snapshot, now: Moment) -> Bool {
+  offline_copy.stored is some(it)
+    and it == Snapshot { ..snapshot, as_of: it.as_of }
+    and it.is_within(renew_after, now)
 }

@@ -55,11 +55,11 @@ view Frame(children: view()) {
       </nav>
       <div class="row"><AccountMenu name={source.me.name}/></div>
     </header>
-    if not source.is_connected and source.as_of is some(it) { <OfflineNotice as_of={it}/> }
+    if source.contact.is_offline and source.as_of is some(it) { <OfflineNotice as_of={it}/> }
     children()
 
     // This would offer to discard an unsaved task, whose form is only waiting for the server.
-    if source.has_answer { <drafts.UnsavedDrafts/> }
+    if source.contact.has_answered { <drafts.UnsavedDrafts/> }
     <toasts.ToastList/>
     // Below, a tip would cover the next system to tick.
     <tooltips.Tooltips placement={floating.Placement { side: :right, align: :center }}/>
@@ -87,7 +87,7 @@ view NoCopy() {
 
 // Goes around a screen that the copy can't stand in for.
 pub view NeedsServer(name: Str, children: view()) {
-  if source.has_answer {
+  if source.contact.has_answered {
     children()
   } else {
     <title>{name}</title>

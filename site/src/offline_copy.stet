@@ -12,6 +12,9 @@ pub data Snapshot { contents: Binder, as_of: Moment, reader_name: Text, is_admin
 
 pub Snapshot is Json { is_saved = true }
 
+// A time in the future means that the clock has been put right since.
+pub fn Snapshot.is_within(self, age: Duration, now: Moment) -> Bool { @as_of <= now < @as_of + age }
+
 const file_key = "binder"
 
 // The copy, as this tab last read or wrote it.

@@ -13,7 +13,7 @@ test "a device is only ready while it has both the page and the very binder that
   expect readiness_of(after, stored, false, :stored) is :unsure
   expect readiness_of(before, none, false, :stored) is :unsure
   expect readiness_of(before, stored, false, :on_its_way) is :unsure
-  expect readiness_of(before, stored, false, :missing) is :page_refused
-  expect readiness_of(after, stored, true, :stored) is :binder_refused
+  expect readiness_of(before, stored, false, :missing) is :page_not_stored
+  expect readiness_of(after, stored, true, :stored) is :binder_not_stored
   expect readiness_of(none, stored, each(false, true), each(PageState.all)) is :unsure
 }

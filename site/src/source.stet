@@ -1,5 +1,6 @@
 // Where the screens get the binder from, which is the server or else this browser's copy. None of
 // them awaits a query, since a server that never answered would then leave the page blank.
+import notices
 import ../../share/model { Binder }
 import ../../src/account { Me }
 import ../../src/binder
@@ -10,6 +11,31 @@ pub data Answer { snapshot: Snapshot, me: Me }
 
 pub fn Answer.new(contents: Binder, me: Me, as_of: Moment) -> Answer {
   Answer { snapshot: Snapshot { contents, as_of, reader_name: me.name, is_admin: me.is_admin }, me }
+}
+
+// Whether the server is there, as far as this page has noticed. Go by the column that you need:
+// - `has_answered`: there's more than the copy to go on, so a form may open, or stay open.
+// - `is_offline`: the binder has to be shown with its time.
+// - `is_hearing`: changes are coming in, so the binder can be called current.
+//
+// Noticing takes up to a minute. If that's too late, ask `server_check.answers_promptly`.
+pub table Contact | has_answered: Bool | is_offline: Bool | is_hearing: Bool {
+  not_yet         | false              | true             | false
+  lost            | true               | true             | false
+  in_doubt        | true               | false            | false
+  good            | true               | false            | true
+}
+
+// `is_cut_off` is what server_check.stet has found. `is_out_of_date` is Stet's own warning, which
+// may come sooner.
+fn contact_of(has_answer: Bool, is_cut_off: Bool, is_out_of_date: Bool) -> Contact {
+  claim result.has_answered == has_answer
+  claim result.is_offline == (not has_answer or is_cut_off)
+  claim result.is_hearing == (not result.is_offline and not is_out_of_date)
+
+  if not has_answer { return :not_yet }
+  if is_cut_off { return :lost }
+  if is_out_of_date { :in_doubt } else { :good }
 }
 
 pub type Source = binder(Snapshot) | signed_out | waiting | nothing
@@ -85,17 +111,18 @@ fn me_of(answer: Answer?, shown: Source) -> Me {
 // The server's last answer. It outlasts the server and the session, so an open screen stays put.
 pub var answer: Answer? = none
 var is_cut_off = false
-var was_refused = false
+var is_signed_out = false
 var delay = Delay.brief
 
 pub live current =
-  choose(@answer, @is_cut_off, offline_copy.stored, @was_refused or Server.session_ended, @delay)
+  choose(@answer, @is_cut_off, offline_copy.stored, @is_signed_out or Server.session_ended, @delay)
 
 pub live contents = contents_of(@current)
 pub live me = me_of(@answer, @current)
 pub live as_of = time_of(@current)
-pub live has_answer = @answer is not none
-pub live is_connected = @has_answer and not @is_cut_off
+
+pub live contact =
+  contact_of(@answer is not none, @is_cut_off, notices.all.any(it => it.kind is :out_of_date))
 
 // An admin's bar keeps its links in a copy, though their screens need the server.
 pub live has_admin_links = @answer?.me.is_admin else (@current is :binder(it) and it.is_admin)
@@ -103,11 +130,14 @@ pub live has_admin_links = @answer?.me.is_admin else (@current is :binder(it) an
 // This lasts until `confirm` works, so that a page which is behind keeps its notice.
 pub fn note_no_answer() { @is_cut_off = true }
 
-// Takes what the server said when it was asked at `asked_at`. Returns false if the page has
-// something else, and so isn't known to be current.
-pub fn confirm(contents: Binder, me: Me, asked_at: Moment) -> Bool {
-  if @answer?.snapshot.contents != contents or @answer?.me != me { return false }
-  (@answer, @is_cut_off) = (Answer(contents, me, asked_at), false)
+// Takes what the server has just said. Returns false if the page has something else, and so isn't
+// known to be current.
+pub fn confirm(fresh: Answer) -> Bool {
+  if @answer?.snapshot.contents != fresh.snapshot.contents or @answer?.me != fresh.me {
+    return false
+  }
+
+  (@answer, @is_cut_off) = (fresh, false)
   true
 }
 
@@ -138,10 +168,10 @@ pub view Follow() {
     }
   }
 
-  task take_refusal {
+  task note_signed_out {
     run while @asked_me.failure?.kind == :signed_out
 
-    @was_refused = true
+    @is_signed_out = true
   }
 
   // These come out of ten seconds, of which a silent server has had three before the page loads.
