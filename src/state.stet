@@ -4,10 +4,10 @@ import server/members
 import server/saved_state
 import server/store
 import ../share/model { SystemDetails, TaskDetails }
-import ../share/patient_details { is_fit_to_save }
 import ../share/wording { Name }
 import ./names { key_of }
 import ./roles { Role }
+import ./state_rules
 
 // A form shows the message that follows each `where`.
 pub type UserName = Text
@@ -78,101 +78,60 @@ pub State is saved_state.Stored {
   keeps_jobs = true
   staff_role = Role.admin.rank()  // The lowest rank for an export that takes `Staff`.
 
-  // This runs after every change, whichever mutation or job made it. If a rule is broken,
-  // nothing is saved.
+  // This runs after every change, whichever mutation or job made it. If a rule is broken, nothing
+  // is saved. Each has a function in state_rules.stet.
   fn rules(before: State, after: State, edit tx: saved_state.Tx) {
-    State { names, systems, departments, tasks } = after
+    // A new table won't compile until it's listed here, which is the time to give it a rule.
+    State { names: _, systems: _, departments: _, tasks: _ } = after
+    (user_id, rank) = (copy tx.user_id, tx.role)
 
-    only_own_name = names.all_changes(before.names, (member_id, _, _) => member_id == tx.user_id)
-    kept_own_name = tx.keeps_rule(
+    kept_names = tx.keeps_rule(
       "only an admin can set someone else's name",
-      only_own_name or tx.role >= Role.admin.rank(),
+      state_rules.may_set_names(before, after, user_id, rank),
     )
-    proved require kept_own_name
+    proved require kept_names
 
-    by_technician =
-      systems.all_changes(before.systems, (_, _, _) => tx.role >= Role.technician.rank())
-    kept_by_technician = tx.keeps_rule("only technical staff change systems", by_technician)
-    proved require kept_by_technician
-
-    by_admin =
-      departments.all_changes(before.departments, (_, _, _) => tx.role >= Role.admin.rank())
-    kept_by_admin = tx.keeps_rule("only an admin changes departments and their editors", by_admin)
-    proved require kept_by_admin
-
-    // Nobody becomes an editor and uses that in the same change, except by loading the example.
-    is_example = before.systems.size() == 0 and before.departments.size() == 0
-    by_editor = tasks.all_changes(before.tasks, (_, old_task, new_task) => {
-      (old_task is not some(was) or before.is_editor(tx.user_id, was.department_id))
-        and (new_task is not some(now) or after.is_editor(tx.user_id, now.department_id))
-        and (new_task is not some(now)
-          or before.is_editor(tx.user_id, now.department_id)
-          or is_example)
-    })
-
-    kept_by_editor = tx.keeps_rule("only a department's editors change its tasks", by_editor)
-    proved require kept_by_editor
-
-    stays_put = tasks.all_changes(before.tasks, (_, old_task, new_task) => {
-      old_task is none or new_task is none or old_task?.department_id == new_task?.department_id
-    })
-
-    kept_stays_put = tx.keeps_rule("a task stays in its department", stays_put)
-    proved require kept_stays_put
-
-    // The page labels an unchecked task as an example, which tells readers that it's made up.
-    own_check = some(Checked { user_id: tx.user_id, at: tx.now })
-    is_signed = tasks.all_changes(before.tasks, (_, old_task, new_task) => {
-      new_task is not some(now)
-        or now.checked == own_check
-        or (is_example and old_task is none and now.checked is none)
-    })
-
-    kept_is_signed =
-      tx.keeps_rule("whoever saves a task is its checker, unless it's the example", is_signed)
-    proved require kept_is_signed
-
-    is_vouched_for = systems.all_changes(before.systems, (_, _, new_system) => {
-      new_system is not some(now) or not now.is_example or is_example
-    })
-
-    kept_is_vouched_for =
-      tx.keeps_rule("a system that someone saves isn't labeled as an example", is_vouched_for)
-    proved require kept_is_vouched_for
-
-    // This isn't an invariant, since text that was saved before it was added mustn't stop a start.
-    is_screened = systems.all_new_values(
-      before.systems,
-      it => it.details,
-      it => it.is_fit_to_save(),
+    kept_systems = tx.keeps_rule(
+      "only technical staff change systems",
+      state_rules.may_change_systems(before, after, rank),
     )
-      and tasks.all_new_values(before.tasks, it => it.details, it => it.is_fit_to_save())
-      and departments.all_new_values(
-        before.departments,
-        it => it.details.name,
-        it => is_fit_to_save(it),
-      )
-    kept_is_screened = tx.keeps_rule("new text is screened for patient details", is_screened)
-    proved require kept_is_screened
+    proved require kept_systems
 
-    // Nor is this, for the same reason.
-    has_no_twin = systems.all_new_values(
-      before.systems,
-      it => it.details.name,
-      name => systems.count_by(it => it.name, key_of(name)) == 1,
+    kept_departments = tx.keeps_rule(
+      "only an admin changes departments and their editors",
+      state_rules.may_change_departments(before, after, rank),
     )
-      and departments.all_new_values(
-        before.departments,
-        it => it.details.name,
-        name => departments.count_by(it => it.name, key_of(name)) == 1,
-      )
-      and tasks.all_new_values(
-        before.tasks,
-        it => (it.department_id, it.details.title),
-        ((department_id, title)) => tasks.count_by(it => it.title, (department_id, key_of(title)))
-          == 1,
-      )
-    tx.guard_rule("a new name isn't the same as another", has_no_twin)
+    proved require kept_departments
+
+    kept_tasks = tx.keeps_rule(
+      "only a department's editors change its tasks",
+      state_rules.may_change_tasks(before, after, user_id),
+    )
+    proved require kept_tasks
+
+    kept_in_place =
+      tx.keeps_rule("a task stays in its department", state_rules.moves_no_task(before, after))
+    proved require kept_in_place
+
+    kept_checker = tx.keeps_rule(
+      "whoever saves a task is its checker, unless it's the example",
+      state_rules.records_checker(before, after, Checked { user_id, at: tx.now }),
+    )
+    proved require kept_checker
+
+    kept_label = tx.keeps_rule(
+      "a system that someone saves isn't labeled as an example",
+      state_rules.labels_no_real_system(before, after),
+    )
+    proved require kept_label
+
+    kept_screened = tx.keeps_rule(
+      "new text is screened for patient details",
+      state_rules.screens_new_text(before, after),
+    )
+    proved require kept_screened
+
+    tx.guard_rule("a new name isn't the same as another", state_rules.adds_no_twin(before, after))
   }
 
   // These hold for all the rows, so a new release also tests them on the rows that it starts with.
