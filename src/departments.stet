@@ -4,7 +4,7 @@ import server/backend { Staff, Tx }
 import ../share/patient_details { is_fit_to_save }
 import ../share/wording { patient_warning }
 import ./access
-import ./names { key_of }
+import ./names { is_new_twin, key_of }
 import ./state { SavedDepartment, State }
 
 pub type DepartmentDetails = state.DepartmentDetails
@@ -82,7 +82,7 @@ export mutation remove(_admin: Staff, edit db: State, seen: Seen<ManagedDepartme
 fn check_details(db: State, tx: Tx, id: Str, details: DepartmentDetails) {
   if not is_fit_to_save(details.name) { fail calls.invalid(patient_warning, field: "name") }
   namesakes = db.departments.all_with_key(it => it.name, key_of(details.name)).keys()
-  if db.departments.get(id)?.details.name != details.name and namesakes.any(it => it != id) {
+  if is_new_twin(id, db.departments.get(id)?.details.name, details.name, namesakes) {
     fail calls.invalid("There's already a department with that name.", field: "name")
   }
 

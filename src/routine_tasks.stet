@@ -5,6 +5,7 @@ import ../share/model { TaskDetails }
 import ../share/wording { patient_warning }
 import ../share/written_task { WrittenTask, says_the_same }
 import ./access
+import ./names { is_new_twin }
 import ./state { Checked, SavedTask, State }
 import ./systems
 
@@ -101,7 +102,7 @@ fn row_to_save(db: State, tx: Tx, id: Str, department_id: Text, written: Written
   if not details.is_fit_to_save() { fail calls.invalid(patient_warning) }
   task = SavedTask { department_id, details, checked: checked_now(tx) }
   namesakes = db.tasks.all_with_key(it => it.title, task.title_key()).keys()
-  if db.tasks.get(id)?.details.title != details.title and namesakes.any(it => it != id) {
+  if is_new_twin(id, db.tasks.get(id)?.details.title, details.title, namesakes) {
     fail calls.invalid("This department already has a task with that name.", field: "title")
   }
 

@@ -1,5 +1,5 @@
 // The tests that `State.rules` makes of each change, from `before` to `after`. They're a check on
-// the mutations, so they mustn't call access.stet or the mutations' own tests.
+// the mutations, so they mustn't call access.stet or `names.is_new_twin`.
 import ../share/patient_details { is_fit_to_save }
 import ./names { key_of }
 import ./roles { Role }

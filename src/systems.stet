@@ -4,7 +4,7 @@ import server/backend { Tx }
 import ../share/model { System, SystemDetails }
 import ../share/wording { patient_warning }
 import ./access
-import ./names { key_of }
+import ./names { is_new_twin, key_of }
 import ./state { SavedSystem, State }
 
 export mutation add(edit db: State, edit tx: Tx, details: SystemDetails) -> Text {
@@ -78,7 +78,7 @@ export mutation remove(edit db: State, edit tx: Tx, seen: Seen<System>) {
 fn check_details(db: State, id: Str, details: SystemDetails) {
   if not details.is_fit_to_save() { fail calls.invalid(patient_warning) }
   namesakes = db.systems.all_with_key(it => it.name, key_of(details.name)).keys()
-  if db.systems.get(id)?.details.name != details.name and namesakes.any(it => it != id) {
+  if is_new_twin(id, db.systems.get(id)?.details.name, details.name, namesakes) {
     fail calls.invalid("There's already a system with that name.", field: "name")
   }
 
