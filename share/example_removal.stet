@@ -5,13 +5,13 @@ import ./model { Binder, System, Task }
 pub data Removal { task_ids: List<Text>, system_ids: List<Text> }
 
 pub fn has_example(contents: Binder) -> Bool {
-  contents.tasks.any(it => it.checked is none) or contents.systems.any(it => it.is_example)
+  contents.tasks.any(it => it.is_example()) or contents.systems.any(it => it.is_example)
 }
 
 // `edits` has the ids of the admin's departments, since even an admin may only remove their tasks.
 pub fn Removal.new(contents: Binder, edits: [Text]) -> Removal {
   task_ids = contents.tasks
-    .filter(task => task.checked is none and edits.has(task.department_id))
+    .filter(task => task.is_example() and edits.has(task.department_id))
     .map(task => task.id)
   staying = contents.tasks.filter(task => not task_ids.has(task.id))
   Removal { task_ids, system_ids: unneeded_examples(contents.systems, staying) }

@@ -74,6 +74,10 @@ pub data Check { name: Text, at: Moment }
 
 pub data Task { key id: Text, department_id: Text, details: TaskDetails, checked: Check? }
 
+// As with a system, this is for one that the example loaded. Saving or confirming a task checks it,
+// so no other is unchecked.
+pub fn Task.is_example(self) -> Bool { @checked is none }
+
 // The systems and the departments are in order of name, and so are each department's tasks.
 pub data Binder { systems: List<System>, departments: List<Department>, tasks: List<Task> }
 

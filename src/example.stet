@@ -10,7 +10,7 @@ import ./state { DepartmentDetails, SavedDepartment, SavedSystem, SavedTask, Sta
 import ./systems
 
 // Only a department's editors may add its tasks, so the admin becomes an editor of each. The tasks
-// are left unchecked, by which the page labels them as examples.
+// are left unchecked, which is what `is_example` goes by.
 export mutation load(_admin: Staff, edit db: State, edit tx: Tx) {
   run in background
 
@@ -49,7 +49,7 @@ export mutation remove(_admin: Staff, edit db: State, edit tx: Tx, asked: Remova
   // Nothing of ours is removed or altered, whatever the caller names.
   claim identical(db.departments, old db.departments)
   claim every id: Text {
-    (old db.tasks).row(id) is not some(was) or was.checked is none or db.tasks.row(id) == was
+    (old db.tasks).row(id) is not some(was) or was.is_example() or db.tasks.row(id) == was
   }
 
   claim every id: Text {
@@ -82,7 +82,7 @@ export mutation remove(_admin: Staff, edit db: State, edit tx: Tx, asked: Remova
   // Whatever is still labeled afterwards is kept by one of the rules in state.stet.
   claim if succeeds {
     every id: Text {
-      if db.tasks.row(id) is some(task) and task.checked is none {
+      if db.tasks.row(id) is some(task) and task.is_example() {
         not db.is_editor(tx.user_id, task.department_id)
       }
     }
@@ -116,7 +116,7 @@ fn removal_by(db: State, user_id: Str) -> Removal {
   claim every id: Text {
     result.task_ids.has(id)
       == (db.tasks.row(id) is some(task)
-        and task.checked is none
+        and task.is_example()
         and db.is_editor(user_id, task.department_id))
   }
 

@@ -35,9 +35,11 @@ pub DepartmentIndexes is store.Indexes<Text, SavedDepartment> {
 
 pub data Checked { user_id: Text, at: Moment }
 
-// Only a task from the example is unchecked.
 pub data SavedTask { department_id: Text, details: TaskDetails, checked: Checked? }
 pub data TaskIndexes { department: store.Index<Text>, title: store.Index<(Text, Text)> }
+
+// Only a task from the example is unchecked.
+pub fn SavedTask.is_example(self) -> Bool { @checked is none }
 
 pub fn SavedTask.title_key(self) -> (Text, Text) { (@department_id, key_of(@details.title)) }
 

@@ -47,7 +47,7 @@ pub fn records_checker(before: State, after: State, own_check: Checked) -> Bool 
   after.tasks.all_changes(before.tasks, (_, old_task, new_task) => {
     new_task is not some(now)
       or now.checked == own_check
-      or (was_empty and old_task is none and now.checked is none)
+      or (was_empty and old_task is none and now.is_example())
   })
 }
 

@@ -3,7 +3,8 @@ import icons { Icon }
 import ../../share/advice { Advice }
 import ../../share/model { System }
 import ../../share/outage { Outage }
-import ./workaround_parts { ExampleBadge, Needs, RuledOut, Steps }
+import ./example_badges { TaskExampleBadge }
+import ./workaround_parts { Needs, RuledOut, Steps }
 
 pub table Standing | label: Str           | tone: Literal {
   first_choice     | "First choice"       | "success"
@@ -36,7 +37,7 @@ pub view AdviceRow(systems: [System], outage: Outage, advice: Advice) {
             {@standing.label}
           }
         </span>
-        <ExampleBadge task={advice.task}/>
+        <TaskExampleBadge is_example={advice.task.is_example()}/>
       </p>
     </header>
     <div class="answer">

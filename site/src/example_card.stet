@@ -44,7 +44,7 @@ fn counted(removal: Removal) -> Text {
 // Says what's labeled Example but can't go yet, and why.
 fn what_stays(contents: Binder, removal: Removal) -> List<Text> {
   var exceptions = List<Text>()
-  tasks = contents.tasks.filter(it => it.checked is none and not removal.task_ids.has(it.id))
+  tasks = contents.tasks.filter(it => it.is_example() and not removal.task_ids.has(it.id))
   if not tasks.is_empty() {
     departments = contents.departments
       .filter(department => tasks.any(it => it.department_id == department.id))

@@ -5,10 +5,11 @@ import locale
 import ../../share/model { System, Task, Workaround }
 import ../../share/review { Failure, single_failures, weak_points }
 import ./department_filter { DepartmentFilter, is_shown }
+import ./example_badges { TaskExampleBadge }
 import ./layout { Shell }
 import ./lookup
 import ./source
-import ./workaround_parts { ExampleBadge, Steps }
+import ./workaround_parts { Steps }
 
 view PaperScreen(edit department: Text = "") at "/paper" in Shell {
   live contents = source.contents
@@ -53,7 +54,7 @@ view PaperTask(systems: [System], failures: [Failure], task: Task) {
   <article aria-label={task.details.title}>
     <header>
       <h3>{task.details.title}</h3>
-      <ExampleBadge task={task}/>
+      <TaskExampleBadge is_example={task.is_example()}/>
       if task.checked is some(check) { <small>"Checked {locale.moment_date(check.at)}"</small> }
     </header>
     for at, workaround in task.details.workarounds {

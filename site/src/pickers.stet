@@ -4,7 +4,7 @@ import page
 import text_search
 import widgets/combobox { MultiSelect, Option }
 import ../../share/model { System }
-import ./system_badge { SystemBadge }
+import ./example_badges { SystemExampleBadge }
 
 // `name` is what a screen reader calls the field, since a form may have several with one `label`.
 // `noun` says what kind of thing is picked. `badge` is drawn after each option's label.
@@ -64,6 +64,8 @@ pub view SystemPicker(
   live examples = Set.of(systems.filter(system => system.is_example).map(system => system.id))
 
   <Picker label={label} name={name} noun="system" hint={hint} all={@all} chosen={edit @chosen}>
-    view badge(option) { <SystemBadge is_example={@examples.has(option.value)}/> }
+    view badge(option) {
+      <SystemExampleBadge is_example={@examples.has(option.value)}/>
+    }
   </Picker>
 }

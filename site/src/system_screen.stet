@@ -6,11 +6,11 @@ import widgets/dialog
 import ../../share/model { Binder, System, Task }
 import ../../share/review { review }
 import ../../src/systems
+import ./example_badges { SystemExampleBadge }
 import ./impact { are_linked, impact_of }
 import ./layout { Missing, Shell }
 import ./lookup
 import ./source
-import ./system_badge { SystemBadge }
 import ./system_dialogs { EditSystemDialog }
 import ./system_map { SystemMap }
 
@@ -42,7 +42,7 @@ view SystemPage(contents: Binder, system: System, may_edit: Bool) {
         </p>
         if system.is_example {
           <p>
-            <SystemBadge is_example={true}/>
+            <SystemExampleBadge is_example={true}/>
             " This system and its links are made up. The label goes when technical staff save it."
           </p>
         }

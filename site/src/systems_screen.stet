@@ -5,11 +5,11 @@ import extra/data_table { DataTable }
 import widgets/tabs
 import ../../share/model { Binder, System }
 import ../../share/review { Finding, review }
+import ./example_badges { SystemExampleBadge }
 import ./impact { impact_of }
 import ./layout { Shell }
 import ./lookup
 import ./source
-import ./system_badge { SystemBadge }
 import ./system_dialogs { NewSystemDialog }
 import ./system_map { SystemMap }
 
@@ -103,7 +103,7 @@ view SystemTable(contents: Binder) {
       match field {
         "name" => {
           <a class="row-link" href="/systems/{row.id}">{row.name}</a>
-          <SystemBadge is_example={row.is_example}/>
+          <SystemExampleBadge is_example={row.is_example}/>
         }
         "stops" if row.stops > 0 => <span class="badge danger">"{row.stops}"</span>
         else => "{@table.cell_text(row, field)}"

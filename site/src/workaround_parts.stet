@@ -1,6 +1,6 @@
 // The parts of a workaround, which several screens draw.
 import icons { Icon }
-import ../../share/model { System, Task, Workaround }
+import ../../share/model { System, Workaround }
 import ../../share/outage { Outage }
 import ./lookup
 
@@ -38,10 +38,4 @@ pub view RuledOut(systems: [System], outage: Outage, workaround: Workaround) {
       <small>"needs {@chain.map(id => lookup.system_name(systems, id)).join(" → ")}"</small>
     </div>
   </li>
-}
-
-pub view ExampleBadge(task: Task) {
-  if task.checked is none {
-    <span class="badge" data-tip="This is made up, and no editor has confirmed it.">"Example"</span>
-  }
 }
