@@ -60,8 +60,8 @@ pub view SystemsClash(field: Str, verb: Str, systems: [System], theirs: [Text], 
     field={field}
     verb={verb}
     nothing="no system"
-    theirs={theirs.map(id => lookup.system_name(systems, id))}
-    mine={mine.map(id => lookup.system_name(systems, id))}
+    theirs={lookup.names_in_given_order(systems, theirs)}
+    mine={lookup.names_in_given_order(systems, mine)}
   />
 }
 

@@ -1,6 +1,6 @@
 // Tells an editor what's lost of an unsaved task. If someone else has since changed a choice that
 // it changed, `drafts.Autosave` puts none of it back, and only lists the text of the form's fields.
-import drafts { Summary }
+import drafts { Status, Summary }
 import editing { Draft }
 import form_state
 import locale
@@ -11,27 +11,36 @@ import ./lookup
 // Sorts out the drafts of the form that has this id. `is_as_saved` says if it shows just what's
 // saved.
 pub helper earlier_drafts(form_id: Str, is_as_saved: Bool) {
+  // This leaves out a draft that's waiting for Continue here, since that can still be put back.
   live here = drafts.all.filter(it => it.has_form and not it.can_continue)
 
-  // The one that the form is showing has nothing to list. An earlier release's may have nothing
-  // either.
-  live in_form: Summary? = if form_state.is_dirty(form_id) {
-    @here.filter(it => it.unshown.is_empty()).max_by(it => it.has_new_edits)
-  } else {
-    none
-  }
+  // A form that has no edits isn't showing any draft.
+  live in_form: Summary? = if form_state.is_dirty(form_id) { shown_in_form(@here) } else { none }
 
-  pub live lost = @here.filter(it => {
-    it.status is :restored | :not_saved | :may_be_saved and it.id != @in_form?.id
-  })
+  pub live lost = @here.filter(it => may_be_unsaved(it.status) and it.id != @in_form?.id)
 
   // Someone else has saved the very same changes, so none of them is unsaved.
   task drop_what_is_saved {
-    run while is_as_saved and @in_form is some(it) and it.status is :restored | :not_saved
+    run while is_as_saved and @in_form is some(it) and was_left_unsaved(it.status)
 
     drafts.discard(it)
   }
 }
+
+// Stet doesn't say which draft a form is showing, but it leaves that one's `unshown` empty. A lost
+// draft's has its text, or its `ChangesInWords`. Only one from before that field was added can be
+// empty too, and then the form's own is told apart by having been edited since.
+fn shown_in_form(here: [Summary]) -> Summary? {
+  here.filter(it => it.unshown.is_empty()).max_by(it => it.has_new_edits)
+}
+
+// The other statuses are for a draft that's being typed, sent or used in another tab, or that may
+// have been saved.
+fn was_left_unsaved(status: Status) -> Bool { status is :restored | :not_saved }
+
+// A save that got no answer may have failed, so its draft is warned of too. But it's never dropped
+// unasked, since that would take away Stet's notice that the editor has to check.
+fn may_be_unsaved(status: Status) -> Bool { was_left_unsaved(status) or status is :may_be_saved }
 
 // The list is at the form's foot, out of sight of someone who saves by pressing Enter.
 pub view LostWarning() {
@@ -62,9 +71,7 @@ fn changes(systems: [System], saved: TaskDetails, draft: Draft<WrittenTask>) -> 
 
     // The form that lists this has the saved order, so a choice goes by its number there.
     place = saved.workarounds.find_where(it => it.id == row.id.text()) else at
-    choice = "{place + 1}, “{row.title.text()}”"
-    if was is none { lines.push("Choice {choice}, added.") }
-    lines.append(changes_to_choice(systems, was, row).map(change => "{change} choice {choice}."))
+    lines.append(changes_to_choice(systems, place + 1, was, row))
   }
 
   ids = draft.workarounds.map(row => Text(row.id.text()))
@@ -81,34 +88,45 @@ fn changes(systems: [System], saved: TaskDetails, draft: Draft<WrittenTask>) -> 
   lines
 }
 
-// The choice's name goes after each of these. `was` is none for a new choice.
+// Returns a sentence for each. `was` is none for a new choice.
 fn changes_to_choice(
   systems: [System],
+  number: Int,
   was: read Workaround?,
   row: Draft<WrittenWorkaround>,
 ) -> List<Text> {
   var lines = List<Text>()
+  choice = "{number}, “{row.title.text()}”"
+  if was is none { lines.push("Choice {choice}, added.") }
+
   (had, has) = (was?.needs else [], row.needs.value() else [])
-  (picked, left_off) = (has.filter(id => not had.has(id)), had.filter(id => not has.has(id)))
-  if not picked.is_empty() { lines.push("{names(systems, picked)} picked for") }
-  if not left_off.is_empty() { lines.push("{names(systems, left_off)} left off") }
-  if lines.is_empty() and had != has { lines.push("The same systems picked again for") }
+  picked = lookup.names_in_given_order(systems, has.filter(id => not had.has(id)))
+  left_off = lookup.names_in_given_order(systems, had.filter(id => not has.has(id)))
+  if not picked.is_empty() {
+    lines.push("{locale.list(picked)} picked for choice {choice}.")
+  }
+
+  if not left_off.is_empty() {
+    lines.push("{locale.list(left_off)} left off choice {choice}.")
+  }
+
+  if picked.is_empty() and left_off.is_empty() and had != has {
+    lines.push("The same systems picked again for choice {choice}.")
+  }
 
   is_ticked = row.needs_no_system.value() == true
   if is_ticked != (was is not none and had.is_empty()) {
-    lines.push("Needs no system {if is_ticked { "ticked" } else { "unticked" }} for")
+    lines.push(
+      "Needs no system {if is_ticked { "ticked" } else { "unticked" }} for choice {choice}."
+    )
   }
 
   if was is some(it) {
-    if row.title.text().is_blank() { lines.push("What to do cleared for") }
+    if row.title.text().is_blank() { lines.push("What to do cleared for choice {choice}.") }
     if row.steps.text().is_blank() and row.steps.text() != it.steps {
-      lines.push("Steps cleared for")
+      lines.push("Steps cleared for choice {choice}.")
     }
   }
 
   lines
-}
-
-fn names(systems: [System], ids: [Text]) -> Text {
-  locale.list(ids.map(id => lookup.system_name(systems, id)))
 }

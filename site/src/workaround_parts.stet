@@ -35,7 +35,7 @@ pub view RuledOut(systems: [System], outage: Outage, workaround: Workaround) {
     <div>
       <s>{workaround.title}</s>
       " "
-      <small>"needs {@chain.map(id => lookup.system_name(systems, id)).join(" → ")}"</small>
+      <small>"needs {lookup.names_in_given_order(systems, @chain).join(" → ")}"</small>
     </div>
   </li>
 }
