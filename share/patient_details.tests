@@ -69,7 +69,7 @@ test "a date of birth in words, or details that are pasted from a form, aren't s
   )
 }
 
-// README.md gives these two lists as the limits of the test, so change it if they change.
+// These two lists are the limits of the test. README.md quotes from them, so keep it in step.
 test "a name, or a number that doesn't directly follow a known label, isn't spotted" {
   expect is_fit_to_save(
     each("Jane Smith in bed 4", "4410298", "MRN was 4410298", "MRN AB 123456", "URN 4410298")
